@@ -1,0 +1,23 @@
+# Notes
+
+## Open questions
+SPEC.md leaves these open. Each says what the package does today.
+
+- **What is a category worth when no item is beneath it?** The usual measure, log(items / count), is
+  infinite there, and a search for terrier has to work before anything is tagged terrier. So both
+  numbers get one more: log2((items + 1) / (count + 1)). On a small catalog, scores are therefore
+  lower than those of tools that use the plain measure.
+- **How do the scores of several tags combine?** As the mean of each query tag's best match. It runs
+  one way, from the query to the item, so an item's other tags cost it nothing.
+- **Does an implied query tag get a row in the explanation?** No. SPEC.md asks for a partner "for each
+  tag", but also says that adding an implied tag changes nothing, and the second rule wins.
+
+## Rules that must always hold
+1. An item counts once toward a category, however many of its tags or routes lead there.
+2. No concept is more similar to another than to itself.
+3. Adding a tag that a more specific one already implies changes nothing, on an item or in a query.
+4. A circular hierarchy is refused.
+5. The ancestor shown for a tag is really shared with its partner, and no tag of the item shares a
+   rarer one.
+6. No item is ranked below, or left out in favor of, one that scores less.
+7. An item that's refused changes nothing.

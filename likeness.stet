@@ -1,0 +1,3 @@
+// Scores concepts and tag sets by their most informative shared ancestors.
+
+pub module
