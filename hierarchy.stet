@@ -1,0 +1,182 @@
+// The categories and the links between them, with no items.
+
+import graph
+import ./problem { Problem }
+
+pub data Category { name: Text, parents: List<Text> = [] }
+
+// A category's number. The deepest categories come first, and those of equal depth are in order of
+// their names. Every tie goes to the lowest number, so no answer depends on the order of the input.
+pub type Concept = Int
+
+pub type Hierarchy { pub readonly names: Set<Text>, pub readonly parents: List<List<Concept>> }
+  claim @parents.size == @names.size
+  // Every link leads to a higher number, so no path leads back to where it began.
+  claim every child, parents in @parents {
+    every parent in parents { child < parent < @parents.size }
+  }
+
+pub fn Hierarchy.new(categories: [Category]) -> Hierarchy fails Problem {
+  // Each link that was given is kept, so a circular hierarchy is never accepted.
+  claim if succeeds {
+    every category in categories {
+      every parent in category.parents { result.has_link(category.name, parent) }
+    }
+  }
+
+  // No link is made up.
+  claim if succeeds {
+    every child, parents in result.parents {
+      every parent in parents {
+        any category in categories {
+          category.name == result.names.key_at(child)
+            and category.parents.has(result.names.key_at(parent))
+        }
+      }
+    }
+  }
+
+  ordered = deepest_first(categories)
+  names = names_of(ordered)
+  Hierarchy { parents: parents_of(ordered, names), names }
+}
+
+pub spec fn Hierarchy.has_link(self, child: Str, parent: Str) -> Bool {
+  @names.position(child) is some(from)
+    and @names.position(parent) is some(to)
+    and @parents[from].has(to)
+}
+
+fn names_of(categories: [Category]) -> Set<Text> {
+  claim if succeeds { are_names_of(result, categories) }
+
+  var names = Set<Text>()
+  for at, category in categories {
+    invariant are_names_of(names, categories[..at])
+
+    if not names.add(category.name) { fail Problem.duplicate_category(category.name) }
+  }
+
+  names
+}
+
+spec fn are_names_of(names: Set<Text>, categories: [Category]) -> Bool {
+  names.size == categories.size and every at, category in categories {
+    names.key_at(at) == category.name and names.position(category.name) == at
+  }
+}
+
+// Returns each category's parents, as positions in `names`.
+fn parents_of(categories: [Category], names: Set<Text>) -> List<List<Int>> {
+  claim if succeeds { result.size == categories.size }
+  claim if succeeds {
+    every at, category in categories {
+      result[at].size == category.parents.size
+        and every nth, parent in category.parents { names.position(parent) == result[at][nth] }
+    }
+  }
+
+  categories.map(category => category.parents.map(parent => {
+    names.position(parent) else fail Problem.unknown_parent(category.name, parent)
+  }))
+}
+
+fn deepest_first(categories: [Category]) -> List<Category> {
+  claim if succeeds {
+    every category in categories { result.has(category) }
+  }
+
+  claim if succeeds {
+    every category in result { categories.has(category) }
+  }
+
+  claim if succeeds {
+    every at, child in result {
+      every earlier in 0..=at { not child.parents.has(result[earlier].name) }
+    }
+  }
+
+  names = names_of(categories)
+  parents = parents_of(categories, names)
+  depths = depths_of(parents) catch cycle {
+    fail Problem.cycle(cycle.nodes.map(at => categories[at].name))
+  }
+
+  prove every i, child in categories {
+    every j, parent in categories {
+      if child.parents.has(parent.name) { depths[j] < depths[i] }
+    }
+  }
+
+  var placed = List.filled_by(categories.size, at => (depths[at], categories[at]))
+  prove every at, category in categories { placed[at].1 == category }
+  placed.sort_by(((depth, category)) => (-depth, category.name[..]))
+  prove every j in 0..placed.size {
+    every i in 0..=j { placed[i].0 >= placed[j].0 }
+  }
+
+  prove every child in placed {
+    every parent in placed {
+      if child.1.parents.has(parent.1.name) { parent.0 < child.0 }
+    }
+  }
+
+  placed.map(((_, category)) => category)
+}
+
+// A category's depth is the length of its longest path to a root.
+fn depths_of(parents: [List<Int>]) -> List<Size> fails graph.Cycle {
+  claim if succeeds { result.size == parents.size }
+  claim if succeeds {
+    every child in 0..parents.size { is_deeper(parents, result, child) }
+  }
+
+  order = parents_first(parents)
+  var depths = List.filled(parents.size, Size(0))
+  for done, child in order {
+    invariant depths.size == parents.size
+    invariant every at in 0..done { is_deeper(parents, depths, order[at]) }
+
+    var depth = depths[child]
+    for seen, parent in parents[child] {
+      invariant every earlier in parents[child][..seen] { depths[earlier] < depth }
+      invariant if is_deeper(parents, depths, child) { depth == depths[child] }
+
+      depth = max(depth, depths[parent] + 1)
+    }
+
+    depths[child] = depth
+  }
+
+  depths
+}
+
+spec fn is_deeper(parents: [List<Int>], depths: [Size], child: Int) -> Bool {
+  0 <= child < parents.size and parents.size == depths.size and every parent in parents[child] {
+    0 <= parent < depths.size and depths[parent] < depths[child]
+  }
+}
+
+fn parents_first(parents: [List<Int>]) -> List<Int> fails graph.Cycle {
+  claim if succeeds {
+    every child in 0..parents.size { result.has(child) }
+  }
+
+  claim if succeeds {
+    every at, child in result {
+      0 <= child < parents.size and every parent in parents[child] { result[..at].has(parent) }
+    }
+  }
+
+  var links = List<(Int, Int)>()
+  for child, own in parents {
+    invariant every done in 0..child {
+      every parent in parents[done] { links.has((done, parent)) }
+    }
+
+    for parent in own { links.push((child, parent)) }
+  }
+
+  linked = graph.Graph.from_edges(parents.size, links) else panic("a graph holds 2^30 links")
+  linked.reverse_toposort().map(child => Int(child))
+}

@@ -1,0 +1,17 @@
+// The ways in which a caller's input can be refused.
+
+pub type Problem =
+  | duplicate_category(Text)
+  | unknown_parent(category: Text, parent: Text)
+  // Each category has the next as a parent, and the last has the first.
+  | cycle(List<Text>)
+
+pub Problem is Shown {
+  fn text(self) -> Text {
+    match self {
+      :duplicate_category(name) => "the category \"{name}\" is listed twice"
+      :unknown_parent(category, parent) => "\"{category}\" has the unknown parent \"{parent}\""
+      :cycle(names) => "the hierarchy is circular: {(names + names.first_items(1)).join(" -> ")}"
+    }
+  }
+}
