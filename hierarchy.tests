@@ -1,6 +1,4 @@
-fn category(name: Str, parents: [Str] = []) -> Category {
-  Category { name, parents: parents.map(parent => copy parent) }
-}
+import ./samples { category }
 
 test "categories are numbered by their longest path to a root, and then by name" {
   hierarchy = Hierarchy.new([

@@ -5,6 +5,7 @@ pub type Problem =
   | unknown_parent(category: Text, parent: Text)
   // Each category has the next as a parent, and the last has the first.
   | cycle(List<Text>)
+  | unknown_tag(Text)
 
 pub Problem is Shown {
   fn text(self) -> Text {
@@ -12,6 +13,7 @@ pub Problem is Shown {
       :duplicate_category(name) => "the category \"{name}\" is listed twice"
       :unknown_parent(category, parent) => "\"{category}\" has the unknown parent \"{parent}\""
       :cycle(names) => "the hierarchy is circular: {(names + names.first_items(1)).join(" -> ")}"
+      :unknown_tag(name) => "the tag \"{name}\" isn't a category"
     }
   }
 }

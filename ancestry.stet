@@ -1,0 +1,136 @@
+// Which categories are beneath which. Ancestors are found by a walk each time, since storing them
+// all would take memory that grows with the square of the hierarchy's depth.
+
+import ./hierarchy { Concept, Hierarchy }
+import ./problem { Problem }
+
+// Whether some path of links leads up from `concept` to `ancestor`. A concept is under itself.
+pub spec fn is_under(hierarchy: Hierarchy, concept: Int, ancestor: Int) -> Bool {
+  decreases max(hierarchy.parents.size - concept, 0)
+  claim if result { 0 <= concept <= ancestor < hierarchy.parents.size }
+
+  0 <= concept < hierarchy.parents.size
+    and (concept == ancestor
+      or any parent in hierarchy.parents[concept] { is_under(hierarchy, parent, ancestor) })
+}
+
+// Whether something that has these tags falls beneath `ancestor`.
+pub spec fn falls_under(hierarchy: Hierarchy, tags: [Concept], ancestor: Int) -> Bool {
+  any tag in tags { is_under(hierarchy, tag, ancestor) }
+}
+
+// Whether one of the tags is more specific than `concept`, and so implies it.
+pub spec fn implies(hierarchy: Hierarchy, tags: [Concept], concept: Int) -> Bool {
+  any tag in tags { tag != concept and is_under(hierarchy, tag, concept) }
+}
+
+pub spec fn are_known(hierarchy: Hierarchy, tags: [Concept]) -> Bool {
+  every tag in tags { 0 <= tag < hierarchy.parents.size }
+}
+
+// Returns the tags themselves and every category above them.
+pub fn ancestors(hierarchy: Hierarchy, tags: [Concept]) -> Set<Concept> {
+  proved require are_known(hierarchy, tags)
+  claim every concept: Concept { result.has(concept) == falls_under(hierarchy, tags, concept) }
+
+  // A Set keeps the order of its keys, so it's also the queue of those still to visit.
+  var found = Set.of(tags), visited = 0
+  while visited < found.size {
+    decreases hierarchy.parents.size - visited
+    invariant every tag in tags { found.has(tag) }
+    invariant every concept in found { falls_under(hierarchy, tags, concept) }
+    invariant every at in 0..visited {
+      every parent in hierarchy.parents[found.key_at(at)] { found.has(parent) }
+    }
+
+    child = found.key_at(visited)
+    prove every parent in hierarchy.parents[child] { falls_under(hierarchy, tags, parent) } by {
+      falls_further(hierarchy, tags, child, parent)
+    }
+
+    spec earlier = found
+    for seen, parent in hierarchy.parents[child] {
+      invariant earlier.items().is_prefix_of(found.items())
+      invariant every concept in earlier { found.has(concept) }
+      invariant every concept in hierarchy.parents[child][..seen] { found.has(concept) }
+      invariant every concept in found { falls_under(hierarchy, tags, concept) }
+
+      found.add(parent)
+    }
+
+    visited += 1
+  }
+
+  prove every concept: Concept {
+    every tag in tags {
+      if is_under(hierarchy, tag, concept) { found.has(concept) }
+    }
+  } by {
+    stays_inside(hierarchy, found, tag, concept)
+  }
+
+  found
+}
+
+// Drops each tag that's repeated or that another implies, and puts the rest in order.
+pub fn most_specific(hierarchy: Hierarchy, tags: [Concept]) -> List<Concept> {
+  proved require are_known(hierarchy, tags)
+  claim every tag: Concept {
+    result.has(tag) == (tags.has(tag) and not implies(hierarchy, tags, tag))
+  }
+
+  claim result.strictly_sorted((a, b) => a < b)
+
+  implied = ancestors(hierarchy, tags.flat_map(tag => hierarchy.parents[tag]))
+  var kept = tags.filter(tag => not implied.has(tag))
+  kept.sort()
+  kept.dedup()
+  kept
+}
+
+pub fn concept_named(hierarchy: Hierarchy, name: Str) -> Concept fails Problem {
+  hierarchy.names.position(name) else fail :unknown_tag(name)
+}
+
+pub proof fn is_transitive(hierarchy: Hierarchy, low: Int, middle: Int, high: Int) {
+  require is_under(hierarchy, low, middle), is_under(hierarchy, middle, high)
+  claim is_under(hierarchy, low, high)
+  decreases hierarchy.parents.size - low
+
+  if low != middle {
+    prove every parent in hierarchy.parents[low] {
+      if is_under(hierarchy, parent, middle) { is_under(hierarchy, parent, high) }
+    } by {
+      is_transitive(hierarchy, parent, middle, high)
+    }
+  }
+}
+
+pub proof fn falls_further(hierarchy: Hierarchy, tags: [Concept], low: Int, high: Int) {
+  require falls_under(hierarchy, tags, low), is_under(hierarchy, low, high)
+  claim falls_under(hierarchy, tags, high)
+
+  prove every tag in tags {
+    if is_under(hierarchy, tag, low) { is_under(hierarchy, tag, high) }
+  } by {
+    is_transitive(hierarchy, tag, low, high)
+  }
+}
+
+// No path leads out of a set that has the parents of all its members.
+proof fn stays_inside(hierarchy: Hierarchy, set: Set<Concept>, low: Concept, high: Concept) {
+  require every child in set {
+    0 <= child < hierarchy.parents.size
+      and every parent in hierarchy.parents[child] { set.has(parent) }
+  }
+
+  require set.has(low), is_under(hierarchy, low, high)
+  claim set.has(high)
+  decreases hierarchy.parents.size - low
+
+  prove every parent in hierarchy.parents[low] {
+    if is_under(hierarchy, parent, high) { set.has(high) }
+  } by {
+    stays_inside(hierarchy, set, parent, high)
+  }
+}
