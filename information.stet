@@ -1,0 +1,102 @@
+// How much it says that two things share a category, given how many items are beneath it.
+//
+// Scores are whole numbers until they're shown. Adding floats rounds differently in each order, so
+// two items with equally good matches, for different query tags, wouldn't always tie.
+
+// A score counts in units of 2^-30 bits.
+const binary_places = 30
+const one = 1 << binary_places
+
+// A Set, which holds the items' names, has no room for more.
+pub type ItemCount = Int where 0 <= it < 1 << 32
+
+pub type Score = Int where 0 <= it <= 32 * one
+
+// Returns log2((items + 1) / (count + 1)). The 1s keep a category with no items finite.
+pub fn information(count: ItemCount, items: ItemCount) -> Score {
+  require count <= items
+  claim result == information_of(count, items)
+
+  log2(items + 1) - log2(count + 1)
+}
+
+pub fn in_bits(score: Score) -> F64 { F64(score) / F64(one) }
+
+pub spec fn information_of(count: Int, items: Int) -> Int {
+  opaque
+
+  finish_log(0, (items + 1) * one, binary_places) - finish_log(0, (count + 1) * one, binary_places)
+}
+
+// A rarer category is never worth less, despite the rounding, and none is worth less than nothing.
+pub proof fn rarer_is_stronger(rare: Int, common: Int, items: Int) {
+  require 0 <= rare <= common <= items
+  claim information_of(rare, items) >= information_of(common, items) >= 0
+
+  log_never_falls(0, (rare + 1) * one, 0, (common + 1) * one, binary_places)
+  log_never_falls(0, (common + 1) * one, 0, (items + 1) * one, binary_places)
+}
+
+// Halving a number takes 1 from its logarithm, and squaring it doubles its logarithm, which brings
+// the next binary place in front of the point.
+fn log2(n: Int) -> Int {
+  require 1 <= n <= 1 << 32
+  claim result == finish_log(0, n * one, binary_places)
+
+  var log = 0, rest = n * one, places = binary_places
+  while rest >= 2 * one or places > 0 {
+    invariant rest >= 0 and places >= 0
+    invariant finish_log(log, rest, places) == finish_log(0, n * one, binary_places)
+    decreases (places, rest)
+
+    if rest >= 2 * one {
+      (log, rest) = (log + 1, rest / 2)
+    } else {
+      (log, rest, places) = (2 * log, rest * rest / one, places - 1)
+    }
+  }
+
+  log
+}
+
+// What the loop in log2 ends with, from a given state.
+spec fn finish_log(log: Int, rest: Int, places: Int) -> Int {
+  decreases (max(places, 0), max(rest, 0))
+
+  if rest >= 2 * one { return finish_log(log + 1, rest / 2, places) }
+  if places <= 0 { log } else { finish_log(2 * log, rest * rest / one, places - 1) }
+}
+
+proof fn log_never_falls(log: Int, rest: Int, later_log: Int, later_rest: Int, places: Int) {
+  require rest >= 0, later_rest >= 0, places >= 0
+  require (log == later_log and rest <= later_rest)
+    or (log + 1 <= later_log and rest < 2 * one)
+    or (log + 2 <= later_log and rest < 4 * one)
+  claim finish_log(log, rest, places) <= finish_log(later_log, later_rest, places)
+  decreases (places, rest + later_rest)
+
+  if rest >= 2 * one and log == later_log {
+    log_never_falls(log + 1, rest / 2, later_log + 1, later_rest / 2, places)
+  } else if rest >= 2 * one {
+    log_never_falls(log + 1, rest / 2, later_log, later_rest, places)
+  } else if later_rest >= 2 * one {
+    log_never_falls(log, rest, later_log + 1, later_rest / 2, places)
+  } else if places > 0 {
+    prove rest * rest < 4 * one * one
+    prove if rest <= later_rest { rest * rest <= later_rest * later_rest }
+    log_never_falls(
+      2 * log,
+      rest * rest / one,
+      2 * later_log,
+      later_rest * later_rest / one,
+      places - 1,
+    )
+  }
+}
+
+pub proof fn bits_keep_order(low: Score, high: Score) {
+  require low <= high
+  claim in_bits(low) <= in_bits(high)
+
+  prove if low < high { in_bits(low) < in_bits(high) }
+}
