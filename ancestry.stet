@@ -19,9 +19,9 @@ pub spec fn falls_under(hierarchy: Hierarchy, tags: [Concept], ancestor: Int) ->
   any tag in tags { is_under(hierarchy, tag, ancestor) }
 }
 
-// Whether one of the tags is more specific than `concept`, and so implies it.
-pub spec fn implies(hierarchy: Hierarchy, tags: [Concept], concept: Int) -> Bool {
-  any tag in tags { tag != concept and is_under(hierarchy, tag, concept) }
+// Whether `concept` is one of the tags, and no other tag implies it.
+pub spec fn is_most_specific(hierarchy: Hierarchy, tags: [Concept], concept: Concept) -> Bool {
+  tags.has(concept) and not any tag in tags { tag != concept and is_under(hierarchy, tag, concept) }
 }
 
 pub spec fn are_known(hierarchy: Hierarchy, tags: [Concept]) -> Bool {
@@ -73,11 +73,9 @@ pub fn ancestors(hierarchy: Hierarchy, tags: [Concept]) -> Set<Concept> {
 }
 
 // Drops each tag that's repeated or that another implies, and puts the rest in order.
-pub fn most_specific(hierarchy: Hierarchy, tags: [Concept]) -> List<Concept> {
+fn most_specific(hierarchy: Hierarchy, tags: [Concept]) -> List<Concept> {
   proved require are_known(hierarchy, tags)
-  claim every tag: Concept {
-    result.has(tag) == (tags.has(tag) and not implies(hierarchy, tags, tag))
-  }
+  claim every tag: Concept { result.has(tag) == is_most_specific(hierarchy, tags, tag) }
 
   claim result.strictly_sorted((a, b) => a < b)
 
@@ -90,6 +88,46 @@ pub fn most_specific(hierarchy: Hierarchy, tags: [Concept]) -> List<Concept> {
 
 pub fn concept_named(hierarchy: Hierarchy, name: Str) -> Concept fails Problem {
   hierarchy.names.position(name) else fail :unknown_tag(name)
+}
+
+// Reads a caller's tags. All of them come in through here, so no other code sees an implied one.
+pub fn tag_set(hierarchy: Hierarchy, names: [Text]) -> List<Concept> fails Problem {
+  claim succeeds == every name in names { hierarchy.names.has(name) }
+  claim if succeeds {
+    are_known(hierarchy, result) and result.strictly_sorted((a, b) => a < b)
+  }
+
+  claim if succeeds {
+    every tag: Concept {
+      result.has(tag) == is_most_specific(hierarchy, numbered(hierarchy, names), tag)
+    }
+  }
+
+  // The tags that were dropped led to no category that the others don't.
+  claim if succeeds {
+    every concept: Concept {
+      falls_under(hierarchy, result, concept)
+        == falls_under(hierarchy, numbered(hierarchy, names), concept)
+    }
+  }
+
+  tags = names.map(name => concept_named(hierarchy, name))
+  prove tags == numbered(hierarchy, names)
+  kept = most_specific(hierarchy, tags)
+  prove every concept: Concept {
+    every tag in tags {
+      if is_under(hierarchy, tag, concept) { falls_under(hierarchy, kept, concept) }
+    }
+  } by {
+    none_is_lost(hierarchy, tags, kept, tag, concept)
+  }
+
+  kept
+}
+
+// The concepts that have these names. An unknown name becomes -1, which is under nothing.
+pub spec fn numbered(hierarchy: Hierarchy, names: [Text]) -> [Concept] {
+  names.map(name => hierarchy.names.position(name) else -1)
 }
 
 pub proof fn is_transitive(hierarchy: Hierarchy, low: Int, middle: Int, high: Int) {
@@ -132,5 +170,28 @@ proof fn stays_inside(hierarchy: Hierarchy, set: Set<Concept>, low: Concept, hig
     if is_under(hierarchy, parent, high) { set.has(high) }
   } by {
     stays_inside(hierarchy, set, parent, high)
+  }
+}
+
+proof fn none_is_lost(
+  hierarchy: Hierarchy,
+  tags: [Concept],
+  kept: [Concept],
+  low: Concept,
+  high: Concept,
+) {
+  require every tag in tags {
+    if is_most_specific(hierarchy, tags, tag) { kept.has(tag) }
+  }
+
+  require tags.has(low), is_under(hierarchy, low, high)
+  claim falls_under(hierarchy, kept, high)
+  decreases low
+
+  prove every tag in tags {
+    if tag != low and is_under(hierarchy, tag, low) { falls_under(hierarchy, kept, high) }
+  } by {
+    is_transitive(hierarchy, tag, low, high)
+    none_is_lost(hierarchy, tags, kept, tag, high)
   }
 }

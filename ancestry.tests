@@ -12,9 +12,9 @@ expect ancestors_of(["spaniel"]) == ["animal", "dog", "mammal", "pet", "spaniel"
 expect ancestors_of(["whale", "fern", "whale"]) == ["animal", "fern", "mammal", "plant", "whale"]
 expect ancestors_of(["Dog"]) fails :unknown_tag("Dog")
 
-fn most_specific_of(tags: [Str]) -> List<Text> {
+fn most_specific_of(tags: [Text]) -> List<Text> {
   hierarchy = Hierarchy.new(living_things())
-  kept = most_specific(hierarchy, tags.map(tag => concept_named(hierarchy, tag)))
+  kept = tag_set(hierarchy, tags)
   kept.map(concept => copy hierarchy.names.key_at(concept))
 }
 

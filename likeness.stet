@@ -1,3 +1,98 @@
-// Scores concepts and tag sets by their most informative shared ancestors.
+// Scores concepts and tag sets by their most informative shared ancestors, in a hierarchy where a
+// category may have several parents. The fewer items there are beneath a shared ancestor, the more
+// it counts. Every score is in bits.
 
 pub module
+
+import ./ancestry { ancestors, are_known, concept_named, falls_under, numbered, tag_set }
+import ./hierarchy as hierarchies { Concept, Hierarchy }
+import ./information { ItemCount, Score, in_bits, information }
+import ./problem
+
+// A category's name, and the names of its parents. A root has none.
+pub type Category = hierarchies.Category
+pub type Problem = problem.Problem
+
+// A hierarchy of categories, and the items that are tagged with them.
+pub type Taxonomy {
+  hierarchy: Hierarchy,
+  item_names: Set<Text>,
+  item_tags: List<List<Concept>>,
+  counts: List<ItemCount>,
+}
+  claim @item_tags.size == @item_names.size and @counts.size == @hierarchy.parents.size
+  claim every tags in @item_tags { are_known(@hierarchy, tags) }
+  // An item counts once toward each category that it falls beneath, however many routes lead there.
+  claim every concept, count in @counts {
+    count == @item_tags.count(tags => falls_under(@hierarchy, tags, concept))
+  }
+
+// Makes a taxonomy with no items. The categories may come in any order. It fails if they're
+// circular, if one is listed twice or if a parent isn't listed.
+pub fn Taxonomy.new(categories: [Category]) -> Taxonomy fails Problem {
+  claim if succeeds {
+    result.item_count() == 0 and identical(result.hierarchy, Hierarchy.new(categories))
+  }
+
+  hierarchy = Hierarchy.new(categories)
+  counts = List.filled(hierarchy.parents.size, ItemCount(0))
+  Taxonomy { hierarchy, item_names: Set(), item_tags: [], counts }
+}
+
+// Adds an item, which changes the scores of later calls. It fails if the name is in use or a tag
+// isn't a category.
+pub fn Taxonomy.add(edit self, item: Str, tags: [Text]) fails Problem {
+  claim succeeds
+    == (not (old @item_names).has(item) and every tag in tags { @hierarchy.names.has(tag) })
+  claim if fails { identical(self, old self) }
+  claim identical(@hierarchy, old @hierarchy)
+  claim if succeeds { @item_names.position(item) == old @item_tags.size }
+  claim if succeeds { @item_tags == old @item_tags + [tag_set(@hierarchy, tags)] }
+  claim if succeeds {
+    every concept, count in @counts {
+      count
+        == (old @counts)[concept]
+          + Int(falls_under(@hierarchy, numbered(@hierarchy, tags), concept))
+    }
+  }
+
+  kept = tag_set(@hierarchy, tags)
+  if not @item_names.add(item) { fail :duplicate_item(item) }
+  count_once(edit @counts, ancestors(@hierarchy, kept))
+  @item_tags.push(kept)
+}
+
+fn count_once(edit counts: List<ItemCount>, concepts: Set<Concept>) {
+  claim counts.size == old counts.size
+  claim every concept, count in counts {
+    count == (old counts)[concept] + Int(concepts.has(concept))
+  }
+
+  for concept in concepts {
+    invariant counts.size == old counts.size
+    invariant every at, count in counts {
+      count == (old counts)[at] + Int(concepts.has(at) and not _rest.has(at))
+    }
+
+    counts[concept] += 1
+  }
+}
+
+pub fn Taxonomy.item_count(self) -> Size { @item_tags.size }
+
+// How many items are tagged with this category, or with one beneath it.
+pub fn Taxonomy.count(self, category: Str) -> Size fails Problem {
+  claim succeeds == @hierarchy.names.has(category)
+  claim if @hierarchy.names.position(category) is some(concept) {
+    succeeds and result == @item_tags.count(tags => falls_under(@hierarchy, tags, concept))
+  }
+
+  @counts[concept_named(@hierarchy, category)]
+}
+
+// What it's worth to share this category: log2((item_count + 1) / (count + 1)).
+pub fn Taxonomy.information(self, category: Str) -> F64 fails Problem {
+  in_bits(@worth(concept_named(@hierarchy, category)))
+}
+
+fn Taxonomy.worth(self, concept: Concept) -> Score { information(@counts[concept], @item_count()) }

@@ -6,6 +6,7 @@ pub type Problem =
   // Each category has the next as a parent, and the last has the first.
   | cycle(List<Text>)
   | unknown_tag(Text)
+  | duplicate_item(Text)
 
 pub Problem is Shown {
   fn text(self) -> Text {
@@ -14,6 +15,7 @@ pub Problem is Shown {
       :unknown_parent(category, parent) => "\"{category}\" has the unknown parent \"{parent}\""
       :cycle(names) => "the hierarchy is circular: {(names + names.first_items(1)).join(" -> ")}"
       :unknown_tag(name) => "the tag \"{name}\" isn't a category"
+      :duplicate_item(name) => "the item \"{name}\" has already been added"
     }
   }
 }

@@ -1,0 +1,39 @@
+import ./samples { living_things }
+
+// With seven items, a category that has one is worth 2 bits, and one that has three is worth 1.
+fn sample() -> Taxonomy {
+  var taxonomy = Taxonomy.new(living_things())
+  taxonomy.add("Lady", ["spaniel"])
+  taxonomy.add("Toto", ["terrier"])
+  taxonomy.add("Tramp", ["dog"])
+  taxonomy.add("Tom", ["cat"])
+  taxonomy.add("Moby", ["whale"])
+  taxonomy.add("Cleo", ["goldfish"])
+  taxonomy.add("Frond", ["fern"])
+  taxonomy
+}
+
+expect sample().item_count() == 7
+expect sample().count("dog") == 3
+expect sample().count("animal") == 6
+expect sample().count("wolf") fails :unknown_tag("wolf")
+expect sample().information("dog") == 1.0
+expect sample().information("spaniel") == 2.0
+expect Taxonomy.new(living_things()).information("dog") == 0.0
+
+test "an item counts once, however many tags and routes lead to a category" {
+  var taxonomy = Taxonomy.new(living_things())
+  taxonomy.add("Mutt", ["spaniel", "terrier", "spaniel", "pet"])
+  for name in ["spaniel", "terrier", "dog", "mammal", "pet", "animal"] {
+    expect taxonomy.count(name) == 1
+  }
+
+  expect taxonomy.count("cat") == 0
+}
+
+test "an item that's refused changes nothing" {
+  var taxonomy = sample()
+  expect taxonomy.add("Lady", ["cat"]) fails :duplicate_item("Lady")
+  expect taxonomy.add("Akela", ["dog", "wolf"]) fails :unknown_tag("wolf")
+  expect taxonomy == sample()
+}
