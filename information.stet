@@ -22,6 +22,10 @@ pub fn information(count: ItemCount, items: ItemCount) -> Score {
 
 pub fn in_bits(score: Score) -> F64 { F64(score) / F64(one) }
 
+pub spec fn is_in_bits(bits: F64, score: Int) -> Bool {
+  0 <= score <= 32 * one and identical(bits, in_bits(score))
+}
+
 pub spec fn information_of(count: Int, items: Int) -> Int {
   opaque
 
@@ -94,9 +98,7 @@ proof fn log_never_falls(log: Int, rest: Int, later_log: Int, later_rest: Int, p
   }
 }
 
-pub proof fn bits_keep_order(low: Score, high: Score) {
-  require low <= high
-  claim in_bits(low) <= in_bits(high)
-
-  prove if low < high { in_bits(low) < in_bits(high) }
+pub proof fn bits_keep_order(low: Int, high: Int) {
+  claim if 0 <= low < high <= 32 * one { in_bits(low) < in_bits(high) }
+  claim if 0 <= low <= 32 * one { in_bits(low) <= in_bits(low) }
 }

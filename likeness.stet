@@ -4,9 +4,14 @@
 
 pub module
 
-import ./ancestry { ancestors, are_known, concept_named, falls_under, numbered, tag_set }
+part matching, laws
+
+import ./ancestry { ancestors, are_known, concept_named, falls_under, is_under, numbered, tag_set }
 import ./hierarchy as hierarchies { Concept, Hierarchy }
-import ./information { ItemCount, Score, in_bits, information }
+import ./information {
+  ItemCount, Score, bits_keep_order, in_bits, information, information_of, is_in_bits,
+  rarer_is_stronger,
+}
 import ./problem
 
 // A category's name, and the names of its parents. A root has none.
@@ -95,4 +100,26 @@ pub fn Taxonomy.information(self, category: Str) -> F64 fails Problem {
   in_bits(@worth(concept_named(@hierarchy, category)))
 }
 
-fn Taxonomy.worth(self, concept: Concept) -> Score { information(@counts[concept], @item_count()) }
+// The information of the rarest ancestor that two concepts share, or 0 if they share none. A
+// concept counts as its own ancestor.
+pub fn Taxonomy.similarity(self, a: Str, b: Str) -> F64 fails Problem {
+  claim succeeds == (@hierarchy.names.has(a) and @hierarchy.names.has(b))
+  claim if @hierarchy.names.position(a) is some(first)
+      and @hierarchy.names.position(b) is some(second) {
+    succeeds and is_in_bits(result, @best_score(first, [second]))
+  }
+
+  (first, second) = (concept_named(@hierarchy, a), concept_named(@hierarchy, b))
+  pairing = @pair(first, partners_among(@hierarchy, [second]))
+  proof rarest_is_best(self, first, [second], pairing)
+  in_bits(@score_of(pairing))
+}
+
+// The ancestor that `similarity` scores, or none if the concepts share none.
+pub fn Taxonomy.common_ancestor(self, a: Str, b: Str) -> Text? fails Problem {
+  (first, second) = (concept_named(@hierarchy, a), concept_named(@hierarchy, b))
+  pairing = try @pair(first, partners_among(@hierarchy, [second]))
+  @name_of(pairing.ancestor)
+}
+
+fn Taxonomy.name_of(self, concept: Concept) -> Text { @hierarchy.names.key_at(concept) }

@@ -37,3 +37,28 @@ test "an item that's refused changes nothing" {
   expect taxonomy.add("Akela", ["dog", "wolf"]) fails :unknown_tag("wolf")
   expect taxonomy == sample()
 }
+
+expect sample().similarity("terrier", "spaniel") == 1.0
+expect sample().similarity("terrier", "terrier") == 2.0
+expect sample().similarity("terrier", "fern") == 0.0
+expect sample().similarity("terrier", "wolf") fails :unknown_tag("wolf")
+expect sample().common_ancestor("terrier", "spaniel") == "dog"
+expect sample().common_ancestor("terrier", "dog") == "dog"
+expect sample().common_ancestor("whale", "goldfish") == "animal"
+expect sample().common_ancestor("terrier", "fern") is none
+
+test "of two parents, the one with fewer items is the evidence" {
+  var taxonomy = sample()
+  taxonomy.add("Willy", ["whale"])
+  expect taxonomy.common_ancestor("dog", "cat") == "pet"
+
+  taxonomy.add("Nemo", ["goldfish"])
+  taxonomy.add("Dory", ["goldfish"])
+  expect taxonomy.common_ancestor("dog", "cat") == "mammal"
+}
+
+test "a tie between ancestors goes to the deeper, and then to the first name" {
+  taxonomy = Taxonomy.new(living_things())
+  expect taxonomy.common_ancestor("terrier", "spaniel") == "dog"
+  expect taxonomy.common_ancestor("dog", "cat") == "mammal"
+}

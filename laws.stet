@@ -1,0 +1,30 @@
+// The rules that compare two calls. This file is only here for its proofs.
+
+part of likeness
+
+// No concept is more similar to another than to itself, and the order of the two doesn't matter.
+pub proof fn is_most_like_itself(taxonomy: Taxonomy, a: Text, b: Text) {
+  claim if taxonomy.similarity(a, b) returns other and taxonomy.similarity(a, a) returns own {
+    other <= own
+  }
+
+  claim if taxonomy.similarity(a, b) returns there and taxonomy.similarity(b, a) returns back {
+    there == back
+  }
+
+  names = taxonomy.hierarchy.names
+  if names.position(a) is some(first) and names.position(b) is some(second) {
+    shares_most_with_itself(taxonomy, first, second)
+    bits_keep_order(taxonomy.best_score(first, [second]), taxonomy.best_score(first, [first]))
+  }
+}
+
+proof fn shares_most_with_itself(taxonomy: Taxonomy, a: Concept, b: Concept) {
+  claim taxonomy.best_score(a, [b]) <= taxonomy.best_score(a, [a])
+  claim taxonomy.best_score(a, [b]) == taxonomy.best_score(b, [a])
+
+  prove every ancestor in 0..taxonomy.counts.size {
+    taxonomy.is_shared(a, [b], ancestor) == taxonomy.is_shared(b, [a], ancestor)
+      and if taxonomy.is_shared(a, [b], ancestor) { taxonomy.is_shared(a, [a], ancestor) }
+  }
+}

@@ -1,0 +1,127 @@
+// Finds a tag's best partner in a set of tags, and the ancestor that makes it so.
+
+part of likeness
+
+data Pairing { partner: Concept, ancestor: Concept }
+
+// Every category that some tags fall under, each with the first of those tags that's beneath it.
+type Partners { tags: List<Concept>, beneath: Map<Concept, Concept> }
+
+fn partners_among(hierarchy: Hierarchy, tags: [Concept]) -> Partners {
+  proved require are_known(hierarchy, tags)
+  claim result.tags == tags and are_right(hierarchy, tags, result.beneath)
+
+  var beneath = Map<Concept, Concept>()
+  for at, tag in tags {
+    invariant are_right(hierarchy, tags[..at], beneath)
+
+    spec earlier = beneath
+    above = ancestors(hierarchy, [tag])
+    for ancestor in above {
+      invariant every concept: Concept {
+        beneath.has(concept)
+          == (earlier.has(concept) or (above.has(concept) and not _rest.has(concept)))
+      }
+
+      invariant every concept, partner in beneath {
+        tags[..at + 1].has(partner) and is_under(hierarchy, partner, concept)
+      }
+
+      _ = beneath.get_or_insert(ancestor, tag)
+    }
+  }
+
+  Partners { tags, beneath }
+}
+
+spec fn are_right(hierarchy: Hierarchy, tags: [Concept], beneath: Map<Concept, Concept>) -> Bool {
+  (every concept: Concept {
+    beneath.has(concept) == falls_under(hierarchy, tags, concept)
+  })
+    and every concept, partner in beneath {
+      tags.has(partner) and is_under(hierarchy, partner, concept)
+    }
+}
+
+// Returns none if the tag shares no ancestor with any partner. Of two ancestors that are equally
+// rare, the deeper wins, since it has the lower number.
+fn Taxonomy.pair(self, tag: Concept, partners: Partners) -> Pairing? {
+  proved require 0 <= tag < @counts.size and are_right(@hierarchy, partners.tags, partners.beneath)
+  claim @is_best_pairing(tag, partners.tags, result)
+
+  shared = ancestors(@hierarchy, [tag]).keys().filter(concept => partners.beneath.has(concept))
+  prove every concept in 0..@counts.size {
+    shared.has(concept) == @is_shared(tag, partners.tags, concept)
+  }
+
+  ancestor = try shared.min_by(concept => (@counts[concept], concept))
+  Pairing { partner: partners.beneath[ancestor], ancestor }
+}
+
+fn Taxonomy.score_of(self, pairing: Pairing?) -> Score {
+  if pairing is some(found) { @worth(found.ancestor) } else { 0 }
+}
+
+fn Taxonomy.worth(self, concept: Concept) -> Score { information(@counts[concept], @item_count()) }
+
+spec fn Taxonomy.is_shared(self, tag: Concept, tags: [Concept], ancestor: Int) -> Bool {
+  is_under(@hierarchy, tag, ancestor) and falls_under(@hierarchy, tags, ancestor)
+}
+
+// The ancestor is above both the tag and its partner, and the tag shares no rarer one with any of
+// the tags. There's no pairing only if nothing is shared.
+spec fn Taxonomy.is_best_pairing(self, tag: Concept, tags: [Concept], pairing: Pairing?) -> Bool {
+  found = pairing else return every other in 0..@counts.size { not @is_shared(tag, tags, other) }
+  tags.has(found.partner)
+    and is_under(@hierarchy, tag, found.ancestor)
+    and is_under(@hierarchy, found.partner, found.ancestor)
+    and every other, count in @counts {
+      if @is_shared(tag, tags, other) { @counts[found.ancestor] <= count }
+    }
+}
+
+// The score of the most informative ancestor that the tag shares with any of the tags, or else 0.
+spec fn Taxonomy.best_score(self, tag: Concept, tags: [Concept]) -> Int {
+  max(@best_among(tag, tags, @counts.size), 0)
+}
+
+// The same among the first `size` categories, but -1 if none of them is shared.
+spec fn Taxonomy.best_among(self, tag: Concept, tags: [Concept], size: Int) -> Int {
+  require 0 <= size <= @counts.size
+  claim result >= -1
+  claim every ancestor in 0..size {
+    if @is_shared(tag, tags, ancestor) { result >= @exact_worth(ancestor) }
+  }
+
+  claim result == -1 or any ancestor in 0..size {
+    @is_shared(tag, tags, ancestor) and result == @exact_worth(ancestor)
+  }
+
+  if size == 0 { return -1 }
+  rest = @best_among(tag, tags, size - 1)
+  if @is_shared(tag, tags, size - 1) { max(rest, @exact_worth(size - 1)) } else { rest }
+}
+
+spec fn Taxonomy.exact_worth(self, concept: Int) -> Int {
+  require 0 <= concept < @counts.size
+
+  information_of(@counts[concept], @item_tags.size)
+}
+
+// The rarest shared ancestor is also the most informative.
+proof fn rarest_is_best(taxonomy: Taxonomy, tag: Concept, tags: [Concept], pairing: Pairing?) {
+  require taxonomy.is_best_pairing(tag, tags, pairing)
+  claim taxonomy.best_score(tag, tags)
+    == if pairing is some(found) { taxonomy.exact_worth(found.ancestor) } else { 0 }
+
+  if pairing is some(found) {
+    prove taxonomy.is_shared(tag, tags, found.ancestor)
+    prove every other, count in taxonomy.counts {
+      if taxonomy.is_shared(tag, tags, other) {
+        taxonomy.exact_worth(found.ancestor) >= taxonomy.exact_worth(other) >= 0
+      }
+    } by {
+      rarer_is_stronger(taxonomy.counts[found.ancestor], count, taxonomy.item_tags.size)
+    }
+  }
+}
