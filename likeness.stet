@@ -18,6 +18,18 @@ import ./problem
 pub type Category = hierarchies.Category
 pub type Problem = problem.Problem
 
+// How well some tags answer a query. The score is the mean of the matches' scores, or 0 for an
+// empty query. There's a match for each query tag that no other implies, with the deepest tags
+// first.
+pub data Comparison { score: F64, matches: List<Match> }
+
+// The best that a query tag found. If it shares no ancestor with any tag, `via` is none and the
+// score is 0.
+pub data Match { tag: Text, score: F64, via: Connection? }
+
+// The tag that's most like a query tag, and the ancestor that the two share.
+pub data Connection { partner: Text, ancestor: Text }
+
 // A hierarchy of categories, and the items that are tagged with them.
 pub type Taxonomy {
   hierarchy: Hierarchy,
@@ -122,4 +134,13 @@ pub fn Taxonomy.common_ancestor(self, a: Str, b: Str) -> Text? fails Problem {
   @name_of(pairing.ancestor)
 }
 
-fn Taxonomy.name_of(self, concept: Concept) -> Text { @hierarchy.names.key_at(concept) }
+// Finds each query tag's best partner among `tags`. This runs one way: a tag that's nobody's
+// partner costs nothing, but a query tag that finds none lowers the mean.
+pub fn Taxonomy.compare(self, query: [Text], tags: [Text]) -> Comparison fails Problem {
+  claim succeeds == every name in query + tags { @hierarchy.names.has(name) }
+  claim if succeeds {
+    @explains(tag_set(@hierarchy, query), tag_set(@hierarchy, tags), result)
+  }
+
+  @explain(tag_set(@hierarchy, query), tag_set(@hierarchy, tags))
+}

@@ -62,3 +62,33 @@ test "a tie between ancestors goes to the deeper, and then to the first name" {
   expect taxonomy.common_ancestor("terrier", "spaniel") == "dog"
   expect taxonomy.common_ancestor("dog", "cat") == "mammal"
 }
+
+fn matched(tag: Str, score: F64, partner: Str, ancestor: Str) -> Match {
+  Match { tag, score, via: Connection { partner, ancestor } }
+}
+
+test "each query tag shows its best partner and their ancestor" {
+  comparison = sample().compare(["fern", "whale", "cat", "terrier"], ["spaniel", "whale", "cat"])
+  expect comparison.score == 1.25
+  expect comparison.matches == [
+    matched("terrier", 1.0, "spaniel", "dog"),
+    matched("cat", 2.0, "cat", "cat"),
+    matched("whale", 2.0, "whale", "whale"),
+    Match { tag: "fern", score: 0.0, via: none },
+  ]
+}
+
+test "a tag that's there is its own partner, even when no item tells it from another" {
+  comparison = Taxonomy.new(living_things()).compare(["terrier"], ["spaniel", "terrier"])
+  expect comparison.matches == [matched("terrier", 0.0, "terrier", "terrier")]
+}
+
+test "a tie between partners goes to the deeper, and then to the first name" {
+  expect sample().compare(["dog"], ["terrier", "spaniel"]).matches[0].via?.partner == "spaniel"
+  expect sample().compare(["pet"], ["cat", "terrier"]).matches[0].via?.partner == "terrier"
+}
+
+expect sample().compare([], ["dog"]) == Comparison { score: 0.0, matches: [] }
+expect sample().compare(["dog"], []).matches == [Match { tag: "dog", score: 0.0, via: none }]
+expect sample().compare(["wolf"], ["dog"]) fails :unknown_tag("wolf")
+expect sample().compare([], ["wolf"]) fails :unknown_tag("wolf")

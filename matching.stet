@@ -7,6 +7,41 @@ data Pairing { partner: Concept, ancestor: Concept }
 // Every category that some tags fall under, each with the first of those tags that's beneath it.
 type Partners { tags: List<Concept>, beneath: Map<Concept, Concept> }
 
+fn Taxonomy.explain(self, query: [Concept], tags: [Concept]) -> Comparison {
+  proved require are_known(@hierarchy, query) and are_known(@hierarchy, tags)
+  claim @explains(query, tags, result)
+
+  partners = partners_among(@hierarchy, tags)
+  var matches = List<Match>(), total = 0
+  for done, tag in query {
+    invariant matches.size == done
+    invariant every at in 0..done { @is_best_match(query[at], tags, matches[at]) }
+    invariant total == @total_score(query[..done], tags)
+
+    pairing = @pair(tag, partners)
+    proof rarest_is_best(self, tag, tags, pairing)
+    total += @score_of(pairing)
+    matches.push(@match_of(tag, pairing))
+  }
+
+  Comparison { score: in_bits(mean(total, query.size)), matches }
+}
+
+fn mean(total: Int, tag_count: Size) -> Score {
+  if tag_count == 0 { 0 } else { total / tag_count }
+}
+
+fn Taxonomy.match_of(self, tag: Concept, pairing: Pairing?) -> Match {
+  via = pairing.map(found => Connection {
+    partner: @name_of(found.partner),
+    ancestor: @name_of(found.ancestor),
+  })
+
+  Match { tag: @name_of(tag), score: in_bits(@score_of(pairing)), via }
+}
+
+fn Taxonomy.name_of(self, concept: Concept) -> Text { @hierarchy.names.key_at(concept) }
+
 fn partners_among(hierarchy: Hierarchy, tags: [Concept]) -> Partners {
   proved require are_known(hierarchy, tags)
   claim result.tags == tags and are_right(hierarchy, tags, result.beneath)
@@ -78,6 +113,34 @@ spec fn Taxonomy.is_best_pairing(self, tag: Concept, tags: [Concept], pairing: P
     and every other, count in @counts {
       if @is_shared(tag, tags, other) { @counts[found.ancestor] <= count }
     }
+}
+
+spec fn Taxonomy.explains(self, query: [Concept], tags: [Concept], comparison: Comparison) -> Bool {
+  is_in_bits(comparison.score, @mean_score(query, tags))
+    and comparison.matches.size == query.size
+    and every at, tag in query { @is_best_match(tag, tags, comparison.matches[at]) }
+}
+
+// The names that a caller is shown are those of a best pairing, and the score is that pairing's.
+spec fn Taxonomy.is_best_match(self, tag: Concept, tags: [Concept], shown: Match) -> Bool {
+  names = @hierarchy.names
+  names.position(shown.tag) == tag
+    and is_in_bits(shown.score, @best_score(tag, tags))
+    and if shown.via is some(via) {
+      names.position(via.partner) is some(partner)
+        and names.position(via.ancestor) is some(ancestor)
+        and @is_best_pairing(tag, tags, Pairing { partner, ancestor })
+    } else {
+      @is_best_pairing(tag, tags, none)
+    }
+}
+
+spec fn Taxonomy.mean_score(self, query: [Concept], tags: [Concept]) -> Int {
+  if query.size == 0 { 0 } else { @total_score(query, tags) / query.size }
+}
+
+spec fn Taxonomy.total_score(self, query: [Concept], tags: [Concept]) -> Int {
+  query.sum(tag => @best_score(tag, tags))
 }
 
 // The score of the most informative ancestor that the tag shares with any of the tags, or else 0.
