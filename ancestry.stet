@@ -24,6 +24,13 @@ pub spec fn is_most_specific(hierarchy: Hierarchy, tags: [Concept], concept: Con
   tags.has(concept) and not any tag in tags { tag != concept and is_under(hierarchy, tag, concept) }
 }
 
+// `longer` has all of these names, in any order, and otherwise only ancestors of them.
+pub spec fn adds_nothing(hierarchy: Hierarchy, names: [Text], longer: [Text]) -> Bool {
+  (every name in names { longer.has(name) }) and every tag in numbered(hierarchy, longer) {
+    falls_under(hierarchy, numbered(hierarchy, names), tag)
+  }
+}
+
 pub spec fn are_known(hierarchy: Hierarchy, tags: [Concept]) -> Bool {
   every tag in tags { 0 <= tag < hierarchy.parents.size }
 }
@@ -193,5 +200,41 @@ proof fn none_is_lost(
   } by {
     is_transitive(hierarchy, tag, low, high)
     none_is_lost(hierarchy, tags, kept, tag, high)
+  }
+}
+
+// Tags that add nothing are gone before any other code sees them.
+pub proof fn same_tag_set(hierarchy: Hierarchy, names: List<Text>, longer: List<Text>) {
+  require adds_nothing(hierarchy, names, longer)
+  claim if tag_set(hierarchy, names) returns plain and tag_set(hierarchy, longer) returns padded {
+    identical(plain, padded)
+  }
+
+  (tags, more) = (numbered(hierarchy, names), numbered(hierarchy, longer))
+  prove every tag in tags { more.has(tag) }
+  prove every tag: Concept {
+    is_most_specific(hierarchy, tags, tag) == is_most_specific(hierarchy, more, tag)
+  } by {
+    same_most_specific(hierarchy, tags, more, tag)
+  }
+
+  if tag_set(hierarchy, names) returns plain and tag_set(hierarchy, longer) returns padded {
+    same_members_sorted(plain, padded, (a, b) => a < b)
+  }
+}
+
+proof fn same_most_specific(hierarchy: Hierarchy, tags: [Concept], more: [Concept], tag: Concept) {
+  require every each in tags { more.has(each) }
+  require every each in more { falls_under(hierarchy, tags, each) }
+  claim is_most_specific(hierarchy, tags, tag) == is_most_specific(hierarchy, more, tag)
+
+  prove every middle in more {
+    every low in tags {
+      if is_under(hierarchy, low, middle) and is_under(hierarchy, middle, tag) and middle != tag {
+        is_under(hierarchy, low, tag) and low != tag
+      }
+    }
+  } by {
+    is_transitive(hierarchy, low, middle, tag)
   }
 }

@@ -28,3 +28,23 @@ proof fn shares_most_with_itself(taxonomy: Taxonomy, a: Concept, b: Concept) {
       and if taxonomy.is_shared(a, [b], ancestor) { taxonomy.is_shared(a, [a], ancestor) }
   }
 }
+
+// Adding tags that are repeated or already implied changes neither a score nor its explanation,
+// whichever side they're added to, and wherever they go in the list.
+pub proof fn compare_ignores_implied_tags(
+  taxonomy: Taxonomy,
+  query: List<Text>,
+  longer_query: List<Text>,
+  tags: List<Text>,
+  longer_tags: List<Text>,
+) {
+  require adds_nothing(taxonomy.hierarchy, query, longer_query)
+  require adds_nothing(taxonomy.hierarchy, tags, longer_tags)
+  claim if taxonomy.compare(query, tags) returns plain
+      and taxonomy.compare(longer_query, longer_tags) returns padded {
+    identical(plain, padded)
+  }
+
+  same_tag_set(taxonomy.hierarchy, query, longer_query)
+  same_tag_set(taxonomy.hierarchy, tags, longer_tags)
+}

@@ -6,7 +6,10 @@ pub module
 
 part matching, laws
 
-import ./ancestry { ancestors, are_known, concept_named, falls_under, is_under, numbered, tag_set }
+import ./ancestry {
+  adds_nothing, ancestors, are_known, concept_named, falls_under, is_under, numbered, same_tag_set,
+  tag_set,
+}
 import ./hierarchy as hierarchies { Concept, Hierarchy }
 import ./information {
   ItemCount, Score, bits_keep_order, in_bits, information, information_of, is_in_bits,

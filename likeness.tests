@@ -92,3 +92,16 @@ expect sample().compare([], ["dog"]) == Comparison { score: 0.0, matches: [] }
 expect sample().compare(["dog"], []).matches == [Match { tag: "dog", score: 0.0, via: none }]
 expect sample().compare(["wolf"], ["dog"]) fails :unknown_tag("wolf")
 expect sample().compare([], ["wolf"]) fails :unknown_tag("wolf")
+
+test "an implied tag changes nothing, in a query or among the tags" {
+  plain = sample().compare(["terrier", "whale"], ["spaniel"])
+  expect sample().compare(["animal", "whale", "terrier", "dog", "whale"], ["spaniel"]) == plain
+  expect sample().compare(["terrier", "whale"], ["pet", "spaniel", "dog"]) == plain
+}
+
+test "an implied tag changes nothing on an item" {
+  var plain = sample(), padded = sample()
+  plain.add("Jock", ["terrier"])
+  padded.add("Jock", ["animal", "terrier", "dog", "terrier"])
+  expect plain == padded
+}
