@@ -29,6 +29,22 @@ proof fn shares_most_with_itself(taxonomy: Taxonomy, a: Concept, b: Concept) {
   }
 }
 
+// Adding query tags that are repeated or already implied leaves the ranking as it was.
+pub proof fn rank_ignores_implied_tags(
+  taxonomy: Taxonomy,
+  query: List<Text>,
+  longer: List<Text>,
+  limit: Size,
+) {
+  require adds_nothing(taxonomy.hierarchy, query, longer)
+  claim if taxonomy.rank(query, limit) returns plain
+      and taxonomy.rank(longer, limit) returns padded {
+    identical(plain, padded)
+  }
+
+  same_tag_set(taxonomy.hierarchy, query, longer)
+}
+
 // Adding tags that are repeated or already implied changes neither a score nor its explanation,
 // whichever side they're added to, and wherever they go in the list.
 pub proof fn compare_ignores_implied_tags(

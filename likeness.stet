@@ -4,7 +4,7 @@
 
 pub module
 
-part matching, laws
+part matching, ranking, laws
 
 import ./ancestry {
   adds_nothing, ancestors, are_known, concept_named, falls_under, is_under, numbered, same_tag_set,
@@ -25,6 +25,9 @@ pub type Problem = problem.Problem
 // empty query. There's a match for each query tag that no other implies, with the deepest tags
 // first.
 pub data Comparison { score: F64, matches: List<Match> }
+
+// An item that answers a query, with the score and matches that `compare` gives for its tags.
+pub data Hit { item: Text, score: F64, matches: List<Match> }
 
 // The best that a query tag found. If it shares no ancestor with any tag, `via` is none and the
 // score is 0.
@@ -146,4 +149,13 @@ pub fn Taxonomy.compare(self, query: [Text], tags: [Text]) -> Comparison fails P
   }
 
   @explain(tag_set(@hierarchy, query), tag_set(@hierarchy, tags))
+}
+
+// Returns the `limit` items that best answer the query, best first. Those that tie are in the order
+// in which they were added. An item that shares no ancestor with any query tag is left out.
+pub fn Taxonomy.rank(self, query: [Text], limit: Size) -> List<Hit> fails Problem {
+  claim succeeds == every name in query { @hierarchy.names.has(name) }
+  claim if succeeds { @are_best_hits(tag_set(@hierarchy, query), limit, result) }
+
+  @best_hits(tag_set(@hierarchy, query), limit)
 }

@@ -105,3 +105,32 @@ test "an implied tag changes nothing on an item" {
   padded.add("Jock", ["animal", "terrier", "dog", "terrier"])
   expect plain == padded
 }
+
+fn ranked(taxonomy: Taxonomy, query: [Text], limit: Size = 100) -> List<Text> {
+  taxonomy.rank(query, limit).map(hit => hit.item)
+}
+
+expect ranked(sample(), ["terrier"]) == ["Toto", "Lady", "Tramp", "Tom", "Moby", "Cleo"]
+expect ranked(sample(), ["terrier"], limit: 2) == ["Toto", "Lady"]
+expect ranked(sample(), ["terrier"], limit: 0) == []
+expect ranked(sample(), ["fern", "terrier"], limit: 3) == ["Toto", "Frond", "Lady"]
+expect ranked(sample(), []) == []
+expect ranked(Taxonomy.new(living_things()), ["dog"]) == []
+expect sample().rank(["wolf"], 0) fails :unknown_tag("wolf")
+expect sample().rank(["pet", "terrier", "dog"], 9) == sample().rank(["terrier"], 9)
+
+test "a spaniel answers a search for terrier, though nothing is tagged terrier" {
+  var taxonomy = Taxonomy.new(living_things())
+  taxonomy.add("Frond", ["fern"])
+  taxonomy.add("Lady", ["spaniel"])
+  taxonomy.add("Untagged", [])
+  expect taxonomy.rank(["terrier"], 9)
+    == [Hit { item: "Lady", score: 1.0, matches: [matched("terrier", 1.0, "spaniel", "dog")] }]
+}
+
+test "an ancestor that every item has is worth nothing, but still makes a hit" {
+  var taxonomy = Taxonomy.new(living_things())
+  taxonomy.add("Lady", ["spaniel"])
+  expect taxonomy.rank(["terrier"], 9)
+    == [Hit { item: "Lady", score: 0.0, matches: [matched("terrier", 0.0, "spaniel", "dog")] }]
+}

@@ -1,0 +1,262 @@
+// Finds the items that best answer a query. Each query tag takes one pass over the hierarchy and
+// one over the items' tags, and only the items that are chosen get an explanation.
+
+part of likeness
+
+// Stands for the score of something that shares no ancestor, which is worse than any real score.
+const unrelated = -1
+
+data Candidate { item: Int, score: Score }
+
+fn Taxonomy.best_hits(self, query: [Concept], limit: Size) -> List<Hit> {
+  proved require are_known(@hierarchy, query)
+  claim @are_best_hits(query, limit, result)
+
+  items = @best_items(query, limit)
+  var hits = List<Hit>()
+  for done, item in items {
+    invariant hits.size == done
+    invariant every at in 0..done {
+      @item_of(hits[at]) == items[at] and @is_explained(query, hits[at])
+    }
+
+    Comparison { score, matches } = @explain(query, @item_tags[item])
+    hits.push(Hit { item: @item_names.key_at(item), score, matches })
+  }
+
+  prove hits.map(hit => @item_of(hit)) == items
+  hits
+}
+
+fn Taxonomy.best_items(self, query: [Concept], limit: Size) -> List<Int> {
+  proved require are_known(@hierarchy, query)
+  claim @are_best_items(query, limit, result)
+
+  var candidates = @candidates(query)
+  candidates.sort_by_int(candidate => -candidate.score)
+  prove every j in 0..candidates.size {
+    every i in 0..j { @ranks_above(query, candidates[i].item, candidates[j].item) }
+  }
+
+  prove every item in 0..@item_tags.size {
+    if @is_related(query, item) {
+      any candidate in candidates { candidate.item == item }
+    }
+  }
+
+  candidates.first_items(limit).map(candidate => candidate.item)
+}
+
+// Returns the items that share an ancestor with some query tag, in the order they were added.
+fn Taxonomy.candidates(self, query: [Concept]) -> List<Candidate> {
+  proved require are_known(@hierarchy, query)
+  claim @are_candidates(query, @item_tags.size, result)
+
+  var candidates = List<Candidate>()
+  totals = @totals(query)
+  for item, total in totals {
+    invariant @are_candidates(query, item, candidates)
+
+    if total != unrelated {
+      candidates.push(Candidate { item, score: mean(total, query.size) })
+    }
+  }
+
+  candidates
+}
+
+// For each item, the sum of the query tags' best scores.
+fn Taxonomy.totals(self, query: [Concept]) -> List<Int> {
+  proved require are_known(@hierarchy, query)
+  claim @are_totals(query, result)
+
+  var totals = List.filled(@item_tags.size, unrelated)
+  for done, tag in query {
+    invariant @are_totals(query[..done], totals)
+
+    @add_scores(tag, edit totals)
+  }
+
+  totals
+}
+
+fn Taxonomy.add_scores(self, tag: Concept, edit totals: List<Int>) {
+  proved require 0 <= tag < @counts.size and totals.size == @item_tags.size
+  claim totals.size == old totals.size
+  claim every item, total in totals { total == @total_with(tag, item, (old totals)[item]) }
+
+  scores = @scores_against(tag)
+  for item, tags in @item_tags {
+    invariant totals.size == old totals.size
+    invariant every at, total in totals {
+      total == if at < item { @total_with(tag, at, (old totals)[at]) } else { (old totals)[at] }
+    }
+
+    best = highest(scores, tags)
+    proof best_of_tags(self, tag, tags, scores, best)
+    if best != unrelated { totals[item] = max(totals[item], 0) + best }
+  }
+}
+
+// For each concept, the score of the best ancestor that it shares with `tag`. That's either the
+// concept itself or the best of a parent, and parents have higher numbers.
+fn Taxonomy.scores_against(self, tag: Concept) -> List<Int> {
+  proved require 0 <= tag < @counts.size
+  claim result.size == @counts.size
+  claim every concept, score in result { score == @best_among(tag, [concept], @counts.size) }
+
+  above = ancestors(@hierarchy, [tag])
+  var scores = List.filled(@counts.size, unrelated)
+  for concept in reverse 0..@counts.size {
+    invariant scores.size == @counts.size
+    invariant every done in concept..@counts.size {
+      scores[done] == @best_among(tag, [done], @counts.size)
+    }
+
+    own = if above.has(concept) { @worth(concept) } else { unrelated }
+    inherited = highest(scores, @hierarchy.parents[concept])
+    proof best_of_tags(self, tag, @hierarchy.parents[concept], scores, inherited)
+    proof own_or_inherited(self, tag, concept)
+    scores[concept] = max(own, inherited)
+  }
+
+  scores
+}
+
+fn highest(scores: [Int], concepts: [Concept]) -> Int {
+  proved require every concept in concepts { 0 <= concept < scores.size }
+  claim is_highest(scores, concepts, result)
+
+  var best = unrelated
+  for done, concept in concepts {
+    invariant is_highest(scores, concepts[..done], best)
+
+    best = max(best, scores[concept])
+  }
+
+  best
+}
+
+spec fn Taxonomy.are_best_hits(self, query: [Concept], limit: Int, hits: [Hit]) -> Bool {
+  @are_best_items(query, limit, hits.map(hit => @item_of(hit)))
+    and every hit in hits { @is_explained(query, hit) }
+}
+
+spec fn Taxonomy.item_of(self, hit: Hit) -> Int { @item_names.position(hit.item) else -1 }
+
+spec fn Taxonomy.is_explained(self, query: [Concept], hit: Hit) -> Bool {
+  @item_tags.get(@item_of(hit)) is some(tags)
+    and @explains(query, tags, Comparison { score: hit.score, matches: hit.matches })
+}
+
+// The items are in order, and a related one is only left out if `limit` others rank above it.
+spec fn Taxonomy.are_best_items(self, query: [Concept], limit: Int, items: [Int]) -> Bool {
+  items.size <= limit
+    and (every item in items { @is_related(query, item) })
+    and (every j in 0..items.size {
+      every i in 0..j { @ranks_above(query, items[i], items[j]) }
+    })
+    and every other in 0..@item_tags.size {
+      if @is_related(query, other) and not items.has(other) {
+        items.size == limit and every item in items { @ranks_above(query, item, other) }
+      }
+    }
+}
+
+spec fn Taxonomy.ranks_above(self, query: [Concept], item: Int, other: Int) -> Bool {
+  (score, other_score) = (@item_score(query, item), @item_score(query, other))
+  score > other_score or (score == other_score and item < other)
+}
+
+spec fn Taxonomy.item_score(self, query: [Concept], item: Int) -> Int {
+  if 0 <= item < @item_tags.size { @mean_score(query, @item_tags[item]) } else { unrelated }
+}
+
+spec fn Taxonomy.is_related(self, query: [Concept], item: Int) -> Bool {
+  0 <= item < @item_tags.size and any tag in query {
+    @best_among(tag, @item_tags[item], @counts.size) != unrelated
+  }
+}
+
+spec fn Taxonomy.are_candidates(
+  self,
+  query: [Concept],
+  size: Int,
+  candidates: [Candidate],
+) -> Bool {
+  (every each in candidates {
+    each.item < size
+      and @is_related(query, each.item)
+      and each.score == @item_score(query, each.item)
+  })
+    and (every j in 0..candidates.size {
+      every i in 0..j { candidates[i].item < candidates[j].item }
+    })
+    and every item in 0..size {
+      if @is_related(query, item) {
+        any each in candidates { each.item == item }
+      }
+    }
+}
+
+spec fn Taxonomy.are_totals(self, query: [Concept], totals: [Int]) -> Bool {
+  totals.size == @item_tags.size and every item, total in totals {
+    max(total, 0) == @total_score(query, @item_tags[item])
+      and total >= unrelated
+      and (total != unrelated) == @is_related(query, item)
+  }
+}
+
+spec fn Taxonomy.total_with(self, tag: Concept, item: Int, total: Int) -> Int {
+  require 0 <= item < @item_tags.size
+
+  best = @best_among(tag, @item_tags[item], @counts.size)
+  if best == unrelated { total } else { max(total, 0) + best }
+}
+
+spec fn is_highest(scores: [Int], concepts: [Concept], best: Int) -> Bool {
+  best >= unrelated
+    and (every concept in concepts { 0 <= concept < scores.size and scores[concept] <= best })
+    and (best == unrelated or any concept in concepts { scores[concept] == best })
+}
+
+// The best that a tag shares with a set is the best that it shares with one of its members.
+proof fn best_of_tags(taxonomy: Taxonomy, tag: Concept, tags: [Concept], scores: [Int], best: Int) {
+  require is_highest(scores, tags, best)
+  require every each in tags {
+    scores[each] == taxonomy.best_among(tag, [each], taxonomy.counts.size)
+  }
+
+  claim best == taxonomy.best_among(tag, tags, taxonomy.counts.size)
+
+  prove every each in tags {
+    every ancestor in 0..taxonomy.counts.size {
+      taxonomy.is_shared(tag, [each], ancestor)
+        == (is_under(taxonomy.hierarchy, tag, ancestor)
+          and is_under(taxonomy.hierarchy, each, ancestor))
+    }
+  }
+
+  prove best <= taxonomy.best_among(tag, tags, taxonomy.counts.size)
+}
+
+proof fn own_or_inherited(taxonomy: Taxonomy, tag: Concept, concept: Concept) {
+  require 0 <= concept < taxonomy.counts.size
+
+  spec size = taxonomy.counts.size
+  spec parents = taxonomy.hierarchy.parents[concept]
+  spec own = if is_under(taxonomy.hierarchy, tag, concept) {
+    taxonomy.exact_worth(concept)
+  } else {
+    unrelated
+  }
+
+  claim taxonomy.best_among(tag, [concept], size)
+    == max(own, taxonomy.best_among(tag, parents, size))
+
+  prove every ancestor in 0..size {
+    taxonomy.is_shared(tag, [concept], ancestor)
+      == (taxonomy.is_shared(tag, parents, ancestor)
+        or (ancestor == concept and is_under(taxonomy.hierarchy, tag, concept)))
+  }
+}
