@@ -1,0 +1,152 @@
+// Compares the package with a slow model that was written from SPEC.md and NOTES.md. It works on
+// names and floats, and sees only what a user of the package would.
+
+import likeness { Category, Comparison, Taxonomy }
+import random
+
+data Item { name: Text, tags: List<Text> }
+data World { categories: List<Category>, items: List<Item>, query: List<Text> }
+
+// A category's parents come before it until the list is shuffled, so there's no cycle. Links and
+// tags may be repeated, and some items have no tags.
+fn world_from(seed: u32) -> World {
+  var rng = random.new(seed)
+  var names = List.filled_by(1 + rng.below(9), at => "c{at}")
+  rng.shuffle(edit names)
+
+  var categories = List<Category>(), items = List<Item>()
+  for at, name in names {
+    categories.push(Category { name, parents: some_of(names[..at], edit rng) })
+  }
+
+  rng.shuffle(edit categories)
+
+  for at in 0..rng.below(10) {
+    items.push(Item { name: "i{at}", tags: some_of(names, edit rng) })
+  }
+
+  World { categories, items, query: some_of(names, edit rng) }
+}
+
+fn some_of(names: [Text], edit rng: random.Rng) -> List<Text> {
+  if names.is_empty() { return [] }
+  List.filled_by(rng.below(4), _ => names[rng.below(names.size)])
+}
+
+fn World.taxonomy(self) -> Taxonomy {
+  var taxonomy = Taxonomy.new(@categories)
+  for item in @items { taxonomy.add(item.name, item.tags) }
+  taxonomy
+}
+
+fn World.names(self) -> List<Text> { @categories.map(category => category.name) }
+
+fn World.is_a(self, low: Str, high: Str) -> Bool {
+  low == high
+    or @categories.any(
+      category => category.name == low and category.parents.any(parent => @is_a(parent, high))
+    )
+}
+
+fn World.count(self, name: Str) -> Int {
+  @items.count(item => item.tags.any(tag => @is_a(tag, name)))
+}
+
+fn World.information(self, name: Str) -> F64 {
+  (F64(@items.size + 1) / F64(@count(name) + 1)).log2()
+}
+
+// Returns none if the tag shares no ancestor with any of the tags.
+fn World.best(self, tag: Str, tags: [Text]) -> F64? {
+  shared = @names().filter(name => @is_a(tag, name) and tags.any(other => @is_a(other, name)))
+  @information(try shared.min_by(name => @count(name)))
+}
+
+fn World.specific(self, tags: [Text]) -> List<Text> {
+  @names().filter(name => tags.has(name) and not tags.any(tag => tag != name and @is_a(tag, name)))
+}
+
+fn World.score(self, tags: [Text]) -> F64 {
+  query = @specific(@query)
+  var mean = 0.0
+  for tag in query { mean += (@best(tag, tags) else 0.0) / F64(query.size) }
+  mean
+}
+
+fn is_near(a: F64, b: F64) -> Bool { (a - b).abs() < 1e-8 }
+
+fn World.expect_explained(self, tags: [Text], comparison: Comparison) {
+  expect is_near(comparison.score, @score(tags))
+  expect comparison.matches.map(each => each.tag).sorted() == @specific(@query).sorted()
+  for each in comparison.matches {
+    best = @best(each.tag, tags)
+    expect is_near(each.score, best else 0.0)
+    expect (each.via is none) == (best is none)
+    via = each.via else continue
+    expect @specific(tags).has(via.partner)
+    expect @is_a(each.tag, via.ancestor) and @is_a(via.partner, via.ancestor)
+    expect is_near(each.score, @information(via.ancestor))
+  }
+}
+
+test "counts and similarities agree with the model" (seed: u32) {
+  world = world_from(seed)
+  taxonomy = world.taxonomy()
+  for a in world.names() {
+    expect taxonomy.count(a) == world.count(a)
+    expect is_near(taxonomy.information(a), world.information(a))
+    for b in world.names() {
+      best = world.best(a, [b])
+      expect is_near(taxonomy.similarity(a, b), best else 0.0)
+      expect (taxonomy.common_ancestor(a, b) is none) == (best is none)
+      ancestor = taxonomy.common_ancestor(a, b) else continue
+      expect world.is_a(a, ancestor) and world.is_a(b, ancestor)
+      expect taxonomy.information(ancestor) == taxonomy.similarity(a, b)
+    }
+  }
+}
+
+test "a ranking agrees with the model" (seed: u32) {
+  world = world_from(seed)
+  taxonomy = world.taxonomy()
+  related =
+    world.items.filter(item => world.query.any(tag => world.best(tag, item.tags) is not none))
+  hits = taxonomy.rank(world.query, world.items.size)
+  expect hits.map(hit => hit.item).sorted() == related.map(item => item.name)
+
+  for at, hit in hits {
+    item = related.first_where(each => each.name == hit.item) else panic("it's a related item")
+    comparison = Comparison { score: hit.score, matches: hit.matches }
+    world.expect_explained(item.tags, comparison)
+    expect taxonomy.compare(world.query, item.tags) == comparison
+    expect taxonomy.rank(world.query, at) == hits[..at]
+
+    // The items were added in order of their names.
+    if at > 0 {
+      expect (-hits[at - 1].score, hits[at - 1].item) < (-hit.score, hit.item)
+    }
+  }
+}
+
+test "an item that is what was asked for outscores every item that's only like it" (seed: u32) {
+  world = world_from(seed)
+  taxonomy = world.taxonomy()
+  for name in world.names() {
+    for exact in world.items.filter(item => item.tags.any(tag => world.is_a(tag, name))) {
+      for other in world.items.filter(item => not item.tags.any(tag => world.is_a(tag, name))) {
+        expect taxonomy.compare([name], exact.tags).score
+          > taxonomy.compare([name], other.tags).score
+      }
+    }
+  }
+}
+
+test "the order of categories, parents and tags changes nothing" (seed: u32) {
+  world = world_from(seed)
+  var mirrored = copy world
+  mirrored.categories.reverse()
+  for edit category in mirrored.categories { category.parents.reverse() }
+  for edit item in mirrored.items { item.tags.reverse() }
+  expect mirrored.taxonomy().rank(world.query.reversed(), 10)
+    == world.taxonomy().rank(world.query, 10)
+}
