@@ -1,0 +1,79 @@
+// Runs the package on large and awkward hierarchies, checks its answers and prints its times.
+
+import likeness { Category, Taxonomy }
+import random
+
+data Wrong { what: Text }
+
+fn check(is_right: Bool, what: Str) {
+  if not is_right { fail Wrong { what } }
+}
+
+fn timed<T, E>(what: Str, work: fn() -> T fails E) -> T fails E {
+  start = Clock.monotonic()
+  answer = work()
+  Console.print("{what}: {(Clock.monotonic() - start).ms()} ms")
+  answer
+}
+
+// About the size and shape of a large ontology, where a third of the categories have two parents.
+fn large_catalog() {
+  (category_count, item_count) = (50_000, 1_000_000)
+  var rng = random.new(1)
+  categories = List.filled_by(category_count, at => {
+    parent_count = if at == 0 { 0 } else if at % 3 == 0 { 2 } else { 1 }
+    Category { name: "c{at}", parents: List.filled_by(parent_count, _ => "c{rng.below(at)}") }
+  })
+
+  var taxonomy = timed("50,000 categories", () => Taxonomy.new(categories))
+  query = List.filled_by(5, at => "c{category_count - 1 - at}")
+  timed("1,000,000 items of five tags", () => {
+    for item in 1..item_count {
+      taxonomy.add("i{item}", List.filled_by(5, _ => "c{rng.below(category_count)}"))
+    }
+  })
+
+  taxonomy.add("exact", query)
+  check(taxonomy.count("c0") == item_count, "the root's count")
+
+  best = timed("the best ten for five tags", () => taxonomy.rank(query, 10))
+  check(best.size == 10 and best[0].item == "exact", "the best item")
+  many = timed("the best 100,000", () => taxonomy.rank(query, 100_000))
+  check(many[..10] == best, "a longer ranking's start")
+
+  all = categories.map(category => category.name)
+  comparison = timed("every category against every category", () => taxonomy.compare(all, all))
+  check(comparison.matches.all(each => each.via?.partner == each.tag), "a set against itself")
+}
+
+// Each of a level's two categories has both of the level above as parents, so the number of routes
+// doubles 100,000 times.
+fn deep_ladder() {
+  levels = 100_000
+  var categories = List.filled_by(2 * levels, at => {
+    above = at / 2 * 2 - 2
+    Category { name: "c{at}", parents: if above < 0 { [] } else { ["c{above}", "c{above + 1}"] } }
+  })
+
+  (left, right) = ("c{2 * levels - 2}", "c{2 * levels - 1}")
+  var taxonomy = timed("100,000 levels", () => Taxonomy.new(categories))
+  taxonomy.add("bottom", [left])
+  taxonomy.add("top", ["c0"])
+  check(taxonomy.count("c0") == 2 and taxonomy.count("c1") == 1, "the counts at the top")
+
+  hits = timed("a search from the bottom", () => taxonomy.rank([right], 10))
+  check(hits.map(hit => hit.item) == ["bottom", "top"], "the ranking")
+
+  categories[0].parents.push(left)
+  _ = Taxonomy.new(categories) catch :cycle(names) {
+    check(names.size == levels, "the cycle's length")
+    return
+  }
+
+  fail Wrong { what: "a long cycle was accepted" }
+}
+
+fn main() {
+  large_catalog()
+  deep_ladder()
+}
