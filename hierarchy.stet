@@ -17,6 +17,13 @@ pub type Hierarchy { pub readonly names: Set<Text>, pub readonly parents: List<L
   }
 
 pub fn Hierarchy.new(categories: [Category]) -> Hierarchy fails Problem {
+  // Each category that was given is kept, and none is made up.
+  claim if succeeds {
+    every name: Text {
+      result.names.has(name) == any category in categories { category.name == name }
+    }
+  }
+
   // Each link that was given is kept, so a circular hierarchy is never accepted.
   claim if succeeds {
     every category in categories {

@@ -70,6 +70,7 @@ pub fn Taxonomy.add(edit self, item: Str, tags: [Text]) fails Problem {
   claim if fails { identical(self, old self) }
   claim identical(@hierarchy, old @hierarchy)
   claim if succeeds { @item_names.position(item) == old @item_tags.size }
+  claim (old @item_names).items().is_prefix_of(@item_names.items())
   claim if succeeds { @item_tags == old @item_tags + [tag_set(@hierarchy, tags)] }
   claim if succeeds {
     every concept, count in @counts {
@@ -135,6 +136,17 @@ pub fn Taxonomy.similarity(self, a: Str, b: Str) -> F64 fails Problem {
 
 // The ancestor that `similarity` scores, or none if the concepts share none.
 pub fn Taxonomy.common_ancestor(self, a: Str, b: Str) -> Text? fails Problem {
+  claim if @hierarchy.names.position(a) is some(first)
+      and @hierarchy.names.position(b) is some(second) {
+    succeeds
+      and if result is some(name) {
+        @hierarchy.names.position(name) is some(ancestor)
+          and @is_best_pairing(first, [second], Pairing { partner: second, ancestor })
+      } else {
+        @is_best_pairing(first, [second], none)
+      }
+  }
+
   (first, second) = (concept_named(@hierarchy, a), concept_named(@hierarchy, b))
   pairing = try @pair(first, partners_among(@hierarchy, [second]))
   @name_of(pairing.ancestor)
