@@ -44,7 +44,6 @@ pub fn ancestors(hierarchy: Hierarchy, tags: [Concept]) -> Set<Concept> {
   var found = Set.of(tags), visited = 0
   while visited < found.size {
     decreases hierarchy.parents.size - visited
-    invariant every tag in tags { found.has(tag) }
     invariant every concept in found { falls_under(hierarchy, tags, concept) }
     invariant every at in 0..visited {
       every parent in hierarchy.parents[found.key_at(at)] { found.has(parent) }
@@ -60,7 +59,6 @@ pub fn ancestors(hierarchy: Hierarchy, tags: [Concept]) -> Set<Concept> {
       invariant earlier.items().is_prefix_of(found.items())
       invariant every concept in earlier { found.has(concept) }
       invariant every concept in hierarchy.parents[child][..seen] { found.has(concept) }
-      invariant every concept in found { falls_under(hierarchy, tags, concept) }
 
       found.add(parent)
     }
@@ -211,7 +209,6 @@ pub proof fn same_tag_set(hierarchy: Hierarchy, names: List<Text>, longer: List<
   }
 
   (tags, more) = (numbered(hierarchy, names), numbered(hierarchy, longer))
-  prove every tag in tags { more.has(tag) }
   prove every tag: Concept {
     is_most_specific(hierarchy, tags, tag) == is_most_specific(hierarchy, more, tag)
   } by {

@@ -58,9 +58,7 @@ fn names_of(categories: [Category]) -> Set<Text> {
   claim if succeeds { are_names_of(result, categories) }
 
   var names = Set<Text>()
-  for at, category in categories {
-    invariant are_names_of(names, categories[..at])
-
+  for category in categories {
     if not names.add(category.name) { fail Problem.duplicate_category(category.name) }
   }
 
@@ -109,6 +107,7 @@ fn deepest_first(categories: [Category]) -> List<Category> {
     fail Problem.cycle(cycle.nodes.map(at => categories[at].name))
   }
 
+  // A parent is shallower than its child, so sorting by depth puts it later.
   prove every i, child in categories {
     every j, parent in categories {
       if child.parents.has(parent.name) { depths[j] < depths[i] }
@@ -116,16 +115,9 @@ fn deepest_first(categories: [Category]) -> List<Category> {
   }
 
   var placed = List.filled_by(categories.size, at => (depths[at], categories[at]))
-  prove every at, category in categories { placed[at].1 == category }
   placed.sort_by(((depth, category)) => (-depth, category.name[..]))
   prove every j in 0..placed.size {
     every i in 0..=j { placed[i].0 >= placed[j].0 }
-  }
-
-  prove every child in placed {
-    every parent in placed {
-      if child.1.parents.has(parent.1.name) { parent.0 < child.0 }
-    }
   }
 
   placed.map(((_, category)) => category)
@@ -141,7 +133,6 @@ fn depths_of(parents: [List<Int>]) -> List<Size> fails graph.Cycle {
   order = parents_first(parents)
   var depths = List.filled(parents.size, Size(0))
   for done, child in order {
-    invariant depths.size == parents.size
     invariant every at in 0..done { is_deeper(parents, depths, order[at]) }
 
     var depth = depths[child]

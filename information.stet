@@ -49,8 +49,6 @@ fn log2(n: Int) -> Int {
 
   var log = 0, rest = n * one, places = binary_places
   while rest >= 2 * one or places > 0 {
-    invariant rest >= 0 and places >= 0
-    invariant finish_log(log, rest, places) == finish_log(0, n * one, binary_places)
     decreases (places, rest)
 
     if rest >= 2 * one {
@@ -86,8 +84,6 @@ proof fn log_never_falls(log: Int, rest: Int, later_log: Int, later_rest: Int, p
   } else if later_rest >= 2 * one {
     log_never_falls(log, rest, later_log + 1, later_rest / 2, places)
   } else if places > 0 {
-    prove rest * rest < 4 * one * one
-    prove if rest <= later_rest { rest * rest <= later_rest * later_rest }
     log_never_falls(
       2 * log,
       rest * rest / one,

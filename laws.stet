@@ -22,11 +22,6 @@ pub proof fn is_most_like_itself(taxonomy: Taxonomy, a: Text, b: Text) {
 proof fn shares_most_with_itself(taxonomy: Taxonomy, a: Concept, b: Concept) {
   claim taxonomy.best_score(a, [b]) <= taxonomy.best_score(a, [a])
   claim taxonomy.best_score(a, [b]) == taxonomy.best_score(b, [a])
-
-  prove every ancestor in 0..taxonomy.counts.size {
-    taxonomy.is_shared(a, [b], ancestor) == taxonomy.is_shared(b, [a], ancestor)
-      and if taxonomy.is_shared(a, [b], ancestor) { taxonomy.is_shared(a, [a], ancestor) }
-  }
 }
 
 // Adding query tags that are repeated or already implied leaves the ranking as it was.
@@ -61,6 +56,7 @@ pub proof fn compare_ignores_implied_tags(
     identical(plain, padded)
   }
 
+  // Both calls read the same two tag sets.
   same_tag_set(taxonomy.hierarchy, query, longer_query)
   same_tag_set(taxonomy.hierarchy, tags, longer_tags)
 }

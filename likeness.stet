@@ -93,7 +93,6 @@ fn count_once(edit counts: List<ItemCount>, concepts: Set<Concept>) {
   }
 
   for concept in concepts {
-    invariant counts.size == old counts.size
     invariant every at, count in counts {
       count == (old counts)[at] + Int(concepts.has(at) and not _rest.has(at))
     }

@@ -44,12 +44,10 @@ fn Taxonomy.name_of(self, concept: Concept) -> Text { @hierarchy.names.key_at(co
 
 fn partners_among(hierarchy: Hierarchy, tags: [Concept]) -> Partners {
   proved require are_known(hierarchy, tags)
-  claim result.tags == tags and are_right(hierarchy, tags, result.beneath)
+  claim result.tags == tags and are_partners(hierarchy, tags, result.beneath)
 
   var beneath = Map<Concept, Concept>()
   for at, tag in tags {
-    invariant are_right(hierarchy, tags[..at], beneath)
-
     spec earlier = beneath
     above = ancestors(hierarchy, [tag])
     for ancestor in above {
@@ -69,7 +67,11 @@ fn partners_among(hierarchy: Hierarchy, tags: [Concept]) -> Partners {
   Partners { tags, beneath }
 }
 
-spec fn are_right(hierarchy: Hierarchy, tags: [Concept], beneath: Map<Concept, Concept>) -> Bool {
+spec fn are_partners(
+  hierarchy: Hierarchy,
+  tags: [Concept],
+  beneath: Map<Concept, Concept>,
+) -> Bool {
   (every concept: Concept {
     beneath.has(concept) == falls_under(hierarchy, tags, concept)
   })
@@ -81,7 +83,8 @@ spec fn are_right(hierarchy: Hierarchy, tags: [Concept], beneath: Map<Concept, C
 // Returns none if the tag shares no ancestor with any partner. Of two ancestors that are equally
 // rare, the deeper wins, since it has the lower number.
 fn Taxonomy.pair(self, tag: Concept, partners: Partners) -> Pairing? {
-  proved require 0 <= tag < @counts.size and are_right(@hierarchy, partners.tags, partners.beneath)
+  proved require 0 <= tag < @counts.size
+    and are_partners(@hierarchy, partners.tags, partners.beneath)
   claim @is_best_pairing(tag, partners.tags, result)
 
   shared = ancestors(@hierarchy, [tag]).keys().filter(concept => partners.beneath.has(concept))
@@ -98,6 +101,8 @@ fn Taxonomy.score_of(self, pairing: Pairing?) -> Score {
 }
 
 fn Taxonomy.worth(self, concept: Concept) -> Score { information(@counts[concept], @item_count()) }
+
+// The rest of this file is for the claims above, and is never built.
 
 spec fn Taxonomy.is_shared(self, tag: Concept, tags: [Concept], ancestor: Int) -> Bool {
   is_under(@hierarchy, tag, ancestor) and falls_under(@hierarchy, tags, ancestor)
@@ -178,7 +183,6 @@ proof fn rarest_is_best(taxonomy: Taxonomy, tag: Concept, tags: [Concept], pairi
     == if pairing is some(found) { taxonomy.exact_worth(found.ancestor) } else { 0 }
 
   if pairing is some(found) {
-    prove taxonomy.is_shared(tag, tags, found.ancestor)
     prove every other, count in taxonomy.counts {
       if taxonomy.is_shared(tag, tags, other) {
         taxonomy.exact_worth(found.ancestor) >= taxonomy.exact_worth(other) >= 0

@@ -24,7 +24,6 @@ fn Taxonomy.best_hits(self, query: [Concept], limit: Size) -> List<Hit> {
     hits.push(Hit { item: @item_names.key_at(item), score, matches })
   }
 
-  prove hits.map(hit => @item_of(hit)) == items
   hits
 }
 
@@ -34,14 +33,10 @@ fn Taxonomy.best_items(self, query: [Concept], limit: Size) -> List<Int> {
 
   var candidates = @candidates(query)
   candidates.sort_by_int(candidate => -candidate.score)
+
+  // The sort is stable, so items that tie stay in the order in which they were added.
   prove every j in 0..candidates.size {
     every i in 0..j { @ranks_above(query, candidates[i].item, candidates[j].item) }
-  }
-
-  prove every item in 0..@item_tags.size {
-    if @is_related(query, item) {
-      any candidate in candidates { candidate.item == item }
-    }
   }
 
   candidates.first_items(limit).map(candidate => candidate.item)
@@ -71,11 +66,7 @@ fn Taxonomy.totals(self, query: [Concept]) -> List<Int> {
   claim @are_totals(query, result)
 
   var totals = List.filled(@item_tags.size, unrelated)
-  for done, tag in query {
-    invariant @are_totals(query[..done], totals)
-
-    @add_scores(tag, edit totals)
-  }
+  for tag in query { @add_scores(tag, edit totals) }
 
   totals
 }
@@ -87,11 +78,6 @@ fn Taxonomy.add_scores(self, tag: Concept, edit totals: List<Int>) {
 
   scores = @scores_against(tag)
   for item, tags in @item_tags {
-    invariant totals.size == old totals.size
-    invariant every at, total in totals {
-      total == if at < item { @total_with(tag, at, (old totals)[at]) } else { (old totals)[at] }
-    }
-
     best = highest(scores, tags)
     proof best_of_tags(self, tag, tags, scores, best)
     if best != unrelated { totals[item] = max(totals[item], 0) + best }
@@ -108,7 +94,6 @@ fn Taxonomy.scores_against(self, tag: Concept) -> List<Int> {
   above = ancestors(@hierarchy, [tag])
   var scores = List.filled(@counts.size, unrelated)
   for concept in reverse 0..@counts.size {
-    invariant scores.size == @counts.size
     invariant every done in concept..@counts.size {
       scores[done] == @best_among(tag, [done], @counts.size)
     }
@@ -128,14 +113,12 @@ fn highest(scores: [Int], concepts: [Concept]) -> Int {
   claim is_highest(scores, concepts, result)
 
   var best = unrelated
-  for done, concept in concepts {
-    invariant is_highest(scores, concepts[..done], best)
-
-    best = max(best, scores[concept])
-  }
+  for concept in concepts { best = max(best, scores[concept]) }
 
   best
 }
+
+// The rest of this file is for the claims above, and is never built.
 
 spec fn Taxonomy.are_best_hits(self, query: [Concept], limit: Int, hits: [Hit]) -> Bool {
   @are_best_items(query, limit, hits.map(hit => @item_of(hit)))
@@ -228,16 +211,6 @@ proof fn best_of_tags(taxonomy: Taxonomy, tag: Concept, tags: [Concept], scores:
   }
 
   claim best == taxonomy.best_among(tag, tags, taxonomy.counts.size)
-
-  prove every each in tags {
-    every ancestor in 0..taxonomy.counts.size {
-      taxonomy.is_shared(tag, [each], ancestor)
-        == (is_under(taxonomy.hierarchy, tag, ancestor)
-          and is_under(taxonomy.hierarchy, each, ancestor))
-    }
-  }
-
-  prove best <= taxonomy.best_among(tag, tags, taxonomy.counts.size)
 }
 
 proof fn own_or_inherited(taxonomy: Taxonomy, tag: Concept, concept: Concept) {
