@@ -21,3 +21,14 @@ SPEC.md leaves these open. Each says what the package does today.
    rarer one.
 6. No item is ranked below, or left out in favor of, one that scores less.
 7. An item that's refused changes nothing.
+
+## Other rules
+- Names are compared exactly, so "Dog" and "dog" are different categories.
+- A parent that's listed twice is one link.
+- An item may have no tags. It counts toward the number of items, and is never a hit.
+- An item that only shares an ancestor that every item has is still a hit, with a score of 0.
+- In a search for dog, an item tagged spaniel scores the same as one tagged dog.
+- Of equally rare ancestors, the deepest is shown, and then the first by name. The partner is chosen
+  the same way among the tags beneath that ancestor, and matches are listed in the same order. Depth
+  is the longest path to a root.
+- An empty query scores 0 and has no hits.
