@@ -39,6 +39,7 @@ pub spec fn are_known(hierarchy: Hierarchy, tags: [Concept]) -> Bool {
 pub fn ancestors(hierarchy: Hierarchy, tags: [Concept]) -> Set<Concept> {
   proved require are_known(hierarchy, tags)
   claim every concept: Concept { result.has(concept) == falls_under(hierarchy, tags, concept) }
+  claim terminates
 
   // A Set keeps the order of its keys, so it's also the queue of those still to visit.
   var found = Set.of(tags), visited = 0
@@ -48,6 +49,9 @@ pub fn ancestors(hierarchy: Hierarchy, tags: [Concept]) -> Set<Concept> {
     invariant every at in 0..visited {
       every parent in hierarchy.parents[found.key_at(at)] { found.has(parent) }
     }
+
+    // The queue holds no category twice, so it can't outgrow the hierarchy.
+    proof pigeonhole_in_range(found.keys(), concept => concept, 0, hierarchy.parents.size)
 
     child = found.key_at(visited)
     prove every parent in hierarchy.parents[child] { falls_under(hierarchy, tags, parent) } by {
