@@ -1,7 +1,7 @@
 // Compares the package with a slow model that was written from SPEC.md and NOTES.md. It works on
 // names and floats, and sees only what a user of the package would.
 
-import likeness { Category, Comparison, Taxonomy }
+import likeness { Category, Comparison, Connection, Taxonomy }
 import random
 
 data Item { name: Text, tags: List<Text> }
@@ -56,14 +56,34 @@ fn World.information(self, name: Str) -> F64 {
   (F64(@items.size + 1) / F64(@count(name) + 1)).log2()
 }
 
-// Returns none if the tag shares no ancestor with any of the tags.
-fn World.best(self, tag: Str, tags: [Text]) -> F64? {
-  shared = @names().filter(name => @is_a(tag, name) and tags.any(other => @is_a(other, name)))
-  @information(try shared.min_by(name => @count(name)))
+// The length of the longest path to a root.
+fn World.depth(self, name: Str) -> Int {
+  category = @categories.first_where(each => each.name == name) else panic("it's a category")
+  category.parents.map(parent => @depth(parent) + 1).max() else 0
+}
+
+fn World.deepest_first(self, names: [Text]) -> List<Text> {
+  names.sorted_by(name => (-@depth(name), name[..]))
 }
 
 fn World.specific(self, tags: [Text]) -> List<Text> {
-  @names().filter(name => tags.has(name) and not tags.any(tag => tag != name and @is_a(tag, name)))
+  @deepest_first(
+    @names()
+      .filter(name => tags.has(name) and not tags.any(tag => tag != name and @is_a(tag, name)))
+  )
+}
+
+// Returns none if the tag shares no ancestor with any of the tags.
+fn World.connection(self, tag: Str, tags: [Text]) -> Connection? {
+  shared = @names().filter(name => @is_a(tag, name) and tags.any(other => @is_a(other, name)))
+  fewest = try shared.map(name => @count(name)).min()
+  rarest = @deepest_first(shared.filter(name => @count(name) == fewest))
+  partners = @specific(tags).filter(other => @is_a(other, rarest[0]))
+  Connection { partner: partners[0], ancestor: rarest[0] }
+}
+
+fn World.best(self, tag: Str, tags: [Text]) -> F64? {
+  @connection(tag, tags).map(via => @information(via.ancestor))
 }
 
 fn World.score(self, tags: [Text]) -> F64 {
@@ -77,15 +97,10 @@ fn is_near(a: F64, b: F64) -> Bool { (a - b).abs() < 1e-8 }
 
 fn World.expect_explained(self, tags: [Text], comparison: Comparison) {
   expect is_near(comparison.score, @score(tags))
-  expect comparison.matches.map(each => each.tag).sorted() == @specific(@query).sorted()
+  expect comparison.matches.map(each => each.tag) == @specific(@query)
   for each in comparison.matches {
-    best = @best(each.tag, tags)
-    expect is_near(each.score, best else 0.0)
-    expect (each.via is none) == (best is none)
-    via = each.via else continue
-    expect @specific(tags).has(via.partner)
-    expect @is_a(each.tag, via.ancestor) and @is_a(via.partner, via.ancestor)
-    expect is_near(each.score, @information(via.ancestor))
+    expect is_near(each.score, @best(each.tag, tags) else 0.0)
+    expect each.via == @connection(each.tag, tags)
   }
 }
 
@@ -96,14 +111,44 @@ test "counts and similarities agree with the model" (seed: u32) {
     expect taxonomy.count(a) == world.count(a)
     expect is_near(taxonomy.information(a), world.information(a))
     for b in world.names() {
-      best = world.best(a, [b])
-      expect is_near(taxonomy.similarity(a, b), best else 0.0)
-      expect (taxonomy.common_ancestor(a, b) is none) == (best is none)
+      expect is_near(taxonomy.similarity(a, b), world.best(a, [b]) else 0.0)
+      expect taxonomy.common_ancestor(a, b) == world.connection(a, [b])?.ancestor
       ancestor = taxonomy.common_ancestor(a, b) else continue
-      expect world.is_a(a, ancestor) and world.is_a(b, ancestor)
       expect taxonomy.information(ancestor) == taxonomy.similarity(a, b)
     }
   }
+}
+
+// With no items, all ancestors are equally rare, so every choice is a tie. Each of the six bits
+// says whether a category has one of those before it as a parent.
+test "ties are broken as in the model, in every hierarchy of four categories" {
+  set_time_limit(120s)
+  var names = List<Text>()
+  for name in ["a", "b", "c", "d"] { names.insert(each(0..=names.size), name) }
+
+  for links in 0..1 << 6 {
+    categories = List.filled_by(4, at => {
+      Category { name: names[at], parents: subset(names[..at], links >> (at * (at - 1) / 2)) }
+    })
+
+    taxonomy = Taxonomy.new(categories)
+    for query in [copy names] + names.map(name => List.filled(1, copy name)) {
+      world = World { categories, items: [], query }
+      for bits in 0..1 << 4 {
+        tags = subset(names, bits)
+        world.expect_explained(tags, taxonomy.compare(query, tags))
+      }
+    }
+  }
+}
+
+fn subset(names: [Text], bits: Int) -> List<Text> {
+  var chosen = List<Text>()
+  for at, name in names {
+    if (bits >> at) & 1 == 1 { chosen.push(name) }
+  }
+
+  chosen
 }
 
 test "a ranking agrees with the model" (seed: u32) {
