@@ -35,6 +35,10 @@ pub spec fn are_known(hierarchy: Hierarchy, tags: [Concept]) -> Bool {
   every tag in tags { 0 <= tag < hierarchy.parents.size }
 }
 
+pub spec fn is_tag_set(hierarchy: Hierarchy, tags: [Concept]) -> Bool {
+  are_known(hierarchy, tags) and tags.strictly_sorted((a, b) => a < b)
+}
+
 // Returns the tags themselves and every category above them.
 pub fn ancestors(hierarchy: Hierarchy, tags: [Concept]) -> Set<Concept> {
   proved require are_known(hierarchy, tags)
@@ -102,10 +106,7 @@ pub fn concept_named(hierarchy: Hierarchy, name: Str) -> Concept fails Problem {
 // Reads a caller's tags. All of them come in through here, so no other code sees an implied one.
 pub fn tag_set(hierarchy: Hierarchy, names: [Text]) -> List<Concept> fails Problem {
   claim succeeds == every name in names { hierarchy.names.has(name) }
-  claim if succeeds {
-    are_known(hierarchy, result) and result.strictly_sorted((a, b) => a < b)
-  }
-
+  claim if succeeds { is_tag_set(hierarchy, result) }
   claim if succeeds {
     every tag: Concept {
       result.has(tag) == is_most_specific(hierarchy, numbered(hierarchy, names), tag)

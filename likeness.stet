@@ -7,8 +7,8 @@ pub module
 part matching, ranking, laws
 
 import ./ancestry {
-  adds_nothing, ancestors, are_known, concept_named, falls_under, is_under, numbered, same_tag_set,
-  tag_set,
+  adds_nothing, ancestors, are_known, concept_named, falls_under, is_tag_set, is_under, numbered,
+  same_tag_set, tag_set,
 }
 import ./hierarchy as hierarchies { Concept, Hierarchy }
 import ./information {
@@ -44,7 +44,7 @@ pub type Taxonomy {
   counts: List<ItemCount>,
 }
   claim @item_tags.size == @item_names.size and @counts.size == @hierarchy.parents.size
-  claim every tags in @item_tags { are_known(@hierarchy, tags) }
+  claim every tags in @item_tags { is_tag_set(@hierarchy, tags) }
   // An item counts once toward each category that it falls beneath, however many routes lead there.
   claim every concept, count in @counts {
     count == @item_tags.count(tags => falls_under(@hierarchy, tags, concept))

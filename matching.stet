@@ -8,7 +8,7 @@ data Pairing { partner: Concept, ancestor: Concept }
 type Partners { tags: List<Concept>, beneath: Map<Concept, Concept> }
 
 fn Taxonomy.explain(self, query: [Concept], tags: [Concept]) -> Comparison {
-  proved require are_known(@hierarchy, query) and are_known(@hierarchy, tags)
+  proved require are_known(@hierarchy, query) and is_tag_set(@hierarchy, tags)
   claim @explains(query, tags, result)
 
   partners = partners_among(@hierarchy, tags)
@@ -43,11 +43,11 @@ fn Taxonomy.match_of(self, tag: Concept, pairing: Pairing?) -> Match {
 fn Taxonomy.name_of(self, concept: Concept) -> Text { @hierarchy.names.key_at(concept) }
 
 fn partners_among(hierarchy: Hierarchy, tags: [Concept]) -> Partners {
-  proved require are_known(hierarchy, tags)
+  proved require is_tag_set(hierarchy, tags)
   claim result.tags == tags and are_partners(hierarchy, tags, result.beneath)
 
   var beneath = Map<Concept, Concept>()
-  for at, tag in tags {
+  for tag in tags {
     spec earlier = beneath
     above = ancestors(hierarchy, [tag])
     for ancestor in above {
@@ -57,7 +57,7 @@ fn partners_among(hierarchy: Hierarchy, tags: [Concept]) -> Partners {
       }
 
       invariant every concept, partner in beneath {
-        tags[..at + 1].has(partner) and is_under(hierarchy, partner, concept)
+        is_first_under(hierarchy, tags, partner, concept)
       }
 
       _ = beneath.get_or_insert(ancestor, tag)
@@ -74,10 +74,19 @@ spec fn are_partners(
 ) -> Bool {
   (every concept: Concept {
     beneath.has(concept) == falls_under(hierarchy, tags, concept)
-  })
-    and every concept, partner in beneath {
-      tags.has(partner) and is_under(hierarchy, partner, concept)
-    }
+  }) and every concept, partner in beneath { is_first_under(hierarchy, tags, partner, concept) }
+}
+
+// Of the tags that are beneath `ancestor`, `partner` has the lowest number.
+spec fn is_first_under(
+  hierarchy: Hierarchy,
+  tags: [Concept],
+  partner: Concept,
+  ancestor: Concept,
+) -> Bool {
+  tags.has(partner) and is_under(hierarchy, partner, ancestor) and every other in tags {
+    if is_under(hierarchy, other, ancestor) { partner <= other }
+  }
 }
 
 // Returns none if the tag shares no ancestor with any partner. Of two ancestors that are equally
@@ -109,14 +118,16 @@ spec fn Taxonomy.is_shared(self, tag: Concept, tags: [Concept], ancestor: Int) -
 }
 
 // The ancestor is above both the tag and its partner, and the tag shares no rarer one with any of
-// the tags. There's no pairing only if nothing is shared.
+// the tags. Ties go to the lowest number. There's no pairing only if nothing is shared.
 spec fn Taxonomy.is_best_pairing(self, tag: Concept, tags: [Concept], pairing: Pairing?) -> Bool {
   found = pairing else return every other in 0..@counts.size { not @is_shared(tag, tags, other) }
-  tags.has(found.partner)
-    and is_under(@hierarchy, tag, found.ancestor)
-    and is_under(@hierarchy, found.partner, found.ancestor)
+  is_under(@hierarchy, tag, found.ancestor)
+    and is_first_under(@hierarchy, tags, found.partner, found.ancestor)
     and every other, count in @counts {
-      if @is_shared(tag, tags, other) { @counts[found.ancestor] <= count }
+      if @is_shared(tag, tags, other) {
+        @counts[found.ancestor] < count
+          or (@counts[found.ancestor] == count and found.ancestor <= other)
+      }
     }
 }
 
