@@ -15,6 +15,10 @@ pub type Hierarchy { pub readonly names: Set<Text>, pub readonly parents: List<L
   claim every child, parents in @parents {
     every parent in parents { child < parent < @parents.size }
   }
+  // The numbers are in order of depth, and then of name.
+  claim any depths: List<Size> {
+    are_depths(@parents, depths) and is_deepest_first(@names.keys(), depths)
+  }
 
 pub fn Hierarchy.new(categories: [Category]) -> Hierarchy fails Problem {
   // Each category that was given is kept, and none is made up.
@@ -45,7 +49,14 @@ pub fn Hierarchy.new(categories: [Category]) -> Hierarchy fails Problem {
 
   ordered = deepest_first(categories)
   names = names_of(ordered)
-  Hierarchy { parents: parents_of(ordered, names), names }
+  parents = parents_of(ordered, names)
+  prove every depths: List<Size> {
+    if is_placed(ordered, depths) {
+      are_depths(parents, depths) and is_deepest_first(names.keys(), depths)
+    }
+  }
+
+  Hierarchy { parents, names }
 }
 
 pub spec fn Hierarchy.has_link(self, child: Str, parent: Str) -> Bool {
@@ -101,6 +112,10 @@ fn deepest_first(categories: [Category]) -> List<Category> {
     }
   }
 
+  claim if succeeds {
+    any depths: List<Size> { is_placed(result, depths) }
+  }
+
   names = names_of(categories)
   parents = parents_of(categories, names)
   depths = depths_of(parents) catch cycle {
@@ -115,30 +130,61 @@ fn deepest_first(categories: [Category]) -> List<Category> {
   }
 
   var placed = List.filled_by(categories.size, at => (depths[at], categories[at]))
+  prove every child in placed { has_parent_just_above(placed, child) }
   placed.sort_by(((depth, category)) => (-depth, category.name[..]))
   prove every j in 0..placed.size {
     every i in 0..=j { placed[i].0 >= placed[j].0 }
   }
 
-  placed.map(((_, category)) => category)
+  prove every child in placed { has_parent_just_above(placed, child) }
+  ordered = placed.map(((_, category)) => category)
+  prove is_placed(ordered, placed.map(((depth, _)) => depth))
+  ordered
+}
+
+spec fn has_parent_just_above(placed: [(Size, Category)], child: (Size, Category)) -> Bool {
+  child.0 == 0 or any parent in placed {
+    child.1.parents.has(parent.1.name) and child.0 == parent.0 + 1
+  }
+}
+
+// These are the categories' depths, and the categories are in their final order.
+spec fn is_placed(categories: [Category], depths: [Size]) -> Bool {
+  is_deepest_first(categories.map(category => category.name), depths)
+    and every i, child in categories {
+      (every j, parent in categories {
+        if child.parents.has(parent.name) { depths[j] < depths[i] }
+      })
+        and (depths[i] == 0 or any j, parent in categories {
+          child.parents.has(parent.name) and depths[i] == depths[j] + 1
+        })
+    }
+}
+
+spec fn is_deepest_first(names: [Text], depths: [Size]) -> Bool {
+  names.size == depths.size and every j in 0..names.size {
+    every i in 0..j {
+      depths[i] > depths[j] or (depths[i] == depths[j] and names[i] <= names[j])
+    }
+  }
 }
 
 // A category's depth is the length of its longest path to a root.
 fn depths_of(parents: [List<Int>]) -> List<Size> fails graph.Cycle {
-  claim if succeeds { result.size == parents.size }
-  claim if succeeds {
-    every child in 0..parents.size { is_deeper(parents, result, child) }
-  }
+  claim if succeeds { are_depths(parents, result) }
 
   order = parents_first(parents)
   var depths = List.filled(parents.size, Size(0))
   for done, child in order {
     invariant every at in 0..done { is_deeper(parents, depths, order[at]) }
+    invariant every each in 0..parents.size { skips_no_level(parents, depths, each) }
 
     var depth = depths[child]
     for seen, parent in parents[child] {
       invariant every earlier in parents[child][..seen] { depths[earlier] < depth }
       invariant if is_deeper(parents, depths, child) { depth == depths[child] }
+      invariant depth >= depths[child]
+      invariant depth == 0 or any each in parents[child] { depth <= depths[each] + 1 }
 
       depth = max(depth, depths[parent] + 1)
     }
@@ -147,6 +193,21 @@ fn depths_of(parents: [List<Int>]) -> List<Size> fails graph.Cycle {
   }
 
   depths
+}
+
+// A root's depth is 0, and any other category's is one more than that of its deepest parent.
+spec fn are_depths(parents: [List<Int>], depths: [Size]) -> Bool {
+  depths.size == parents.size and every child in 0..parents.size {
+    is_deeper(parents, depths, child) and skips_no_level(parents, depths, child)
+  }
+}
+
+spec fn skips_no_level(parents: [List<Int>], depths: [Size], child: Int) -> Bool {
+  0 <= child < parents.size
+    and parents.size == depths.size
+    and (depths[child] == 0 or any parent in parents[child] {
+      0 <= parent < depths.size and depths[child] <= depths[parent] + 1
+    })
 }
 
 spec fn is_deeper(parents: [List<Int>], depths: [Size], child: Int) -> Bool {
