@@ -2,6 +2,10 @@
 
 import graph
 import ./problem { Problem }
+import ./soundness {
+  has_distinct_names, has_problem, is_sound, lists_every_parent, numbering_shows_soundness,
+  reordering_adds_no_problem,
+}
 
 pub data Category { name: Text, parents: List<Text> = [] }
 
@@ -21,6 +25,9 @@ pub type Hierarchy { pub readonly names: Set<Text>, pub readonly parents: List<L
   }
 
 pub fn Hierarchy.new(categories: [Category]) -> Hierarchy fails Problem {
+  claim succeeds == is_sound(categories)
+  claim if fails problem { has_problem(categories, problem) }
+
   // Each category that was given is kept, and none is made up.
   claim if succeeds {
     every name: Text {
@@ -28,12 +35,8 @@ pub fn Hierarchy.new(categories: [Category]) -> Hierarchy fails Problem {
     }
   }
 
-  // Each link that was given is kept, so a circular hierarchy is never accepted.
-  claim if succeeds {
-    every category in categories {
-      every parent in category.parents { result.has_link(category.name, parent) }
-    }
-  }
+  // Each link that was given is kept.
+  claim if succeeds { result.has_links_of(categories) }
 
   // No link is made up.
   claim if succeeds {
@@ -48,6 +51,7 @@ pub fn Hierarchy.new(categories: [Category]) -> Hierarchy fails Problem {
   }
 
   ordered = deepest_first(categories)
+  proof reordering_adds_no_problem(categories, ordered)
   names = names_of(ordered)
   parents = parents_of(ordered, names)
   prove every depths: List<Size> {
@@ -56,7 +60,15 @@ pub fn Hierarchy.new(categories: [Category]) -> Hierarchy fails Problem {
     }
   }
 
-  Hierarchy { parents, names }
+  hierarchy = Hierarchy { parents, names }
+  proof numbering_shows_soundness(hierarchy, categories)
+  hierarchy
+}
+
+pub spec fn Hierarchy.has_links_of(self, categories: [Category]) -> Bool {
+  every category in categories {
+    every parent in category.parents { @has_link(category.name, parent) }
+  }
 }
 
 pub spec fn Hierarchy.has_link(self, child: Str, parent: Str) -> Bool {
@@ -67,6 +79,9 @@ pub spec fn Hierarchy.has_link(self, child: Str, parent: Str) -> Bool {
 
 fn names_of(categories: [Category]) -> Set<Text> {
   claim if succeeds { are_names_of(result, categories) }
+  claim if fails problem {
+    problem is :duplicate_category(_) and has_problem(categories, problem)
+  }
 
   var names = Set<Text>()
   for category in categories {
@@ -84,6 +99,11 @@ spec fn are_names_of(names: Set<Text>, categories: [Category]) -> Bool {
 
 // Returns each category's parents, as positions in `names`.
 fn parents_of(categories: [Category], names: Set<Text>) -> List<List<Int>> {
+  proved require are_names_of(names, categories)
+  claim if fails problem {
+    problem is :unknown_parent(_, _) and has_problem(categories, problem)
+  }
+
   claim if succeeds { result.size == categories.size }
   claim if succeeds {
     every at, category in categories {
@@ -98,14 +118,12 @@ fn parents_of(categories: [Category], names: Set<Text>) -> List<List<Int>> {
 }
 
 fn deepest_first(categories: [Category]) -> List<Category> {
+  claim if fails problem { has_problem(categories, problem) }
   claim if succeeds {
-    every category in categories { result.has(category) }
+    has_distinct_names(categories) and lists_every_parent(categories)
   }
 
-  claim if succeeds {
-    every category in result { categories.has(category) }
-  }
-
+  claim if succeeds { is_permutation(result, categories) }
   claim if succeeds {
     every at, child in result {
       every earlier in 0..=at { not child.parents.has(result[earlier].name) }
@@ -118,6 +136,7 @@ fn deepest_first(categories: [Category]) -> List<Category> {
 
   names = names_of(categories)
   parents = parents_of(categories, names)
+  prove lists_every_parent(categories)
   depths = depths_of(parents) catch cycle {
     fail Problem.cycle(cycle.nodes.map(at => categories[at].name))
   }
@@ -131,6 +150,7 @@ fn deepest_first(categories: [Category]) -> List<Category> {
 
   var placed = List.filled_by(categories.size, at => (depths[at], categories[at]))
   prove every child in placed { has_parent_just_above(placed, child) }
+  prove placed.map(((_, category)) => category) == categories
   placed.sort_by(((depth, category)) => (-depth, category.name[..]))
   prove every j in 0..placed.size {
     every i in 0..=j { placed[i].0 >= placed[j].0 }
@@ -172,6 +192,7 @@ spec fn is_deepest_first(names: [Text], depths: [Size]) -> Bool {
 // A category's depth is the length of its longest path to a root.
 fn depths_of(parents: [List<Int>]) -> List<Size> fails graph.Cycle {
   claim if succeeds { are_depths(parents, result) }
+  claim if fails cycle { is_cycle(parents, cycle.nodes) }
 
   order = parents_first(parents)
   var depths = List.filled(parents.size, Size(0))
@@ -217,6 +238,7 @@ spec fn is_deeper(parents: [List<Int>], depths: [Size], child: Int) -> Bool {
 }
 
 fn parents_first(parents: [List<Int>]) -> List<Int> fails graph.Cycle {
+  claim if fails cycle { is_cycle(parents, cycle.nodes) }
   claim if succeeds {
     every child in 0..parents.size { result.has(child) }
   }
@@ -233,9 +255,36 @@ fn parents_first(parents: [List<Int>]) -> List<Int> fails graph.Cycle {
       every parent in parents[done] { links.has((done, parent)) }
     }
 
+    invariant every link in links { is_link(parents, link.0, link.1) }
+
     for parent in own { links.push((child, parent)) }
   }
 
   linked = graph.Graph.from_edges(parents.size, links) else panic("a graph holds 2^30 links")
-  linked.reverse_toposort().map(child => Int(child))
+  order = linked.reverse_toposort() catch cycle {
+    // The graph library proves its orders but not its cycles, so a cycle is checked here.
+    if not has_cycle(linked, cycle.nodes) { panic("the graph library reports only real cycles") }
+    fail cycle
+  }
+
+  order.map(child => Int(child))
+}
+
+fn has_cycle(linked: graph.Graph, nodes: [u32]) -> Bool {
+  for at, node in nodes {
+    next = nodes[if at + 1 < nodes.size { at + 1 } else { 0 }]
+    if not linked.successors(node).has(next) { return false }
+  }
+
+  not nodes.is_empty()
+}
+
+spec fn is_cycle(parents: [List<Int>], nodes: [u32]) -> Bool {
+  nodes.size > 0 and every at, node in nodes {
+    is_link(parents, node, nodes[if at + 1 < nodes.size { at + 1 } else { 0 }])
+  }
+}
+
+spec fn is_link(parents: [List<Int>], child: Int, parent: Int) -> Bool {
+  0 <= child < parents.size and parents[child].has(parent)
 }

@@ -56,3 +56,12 @@ test "of all the graphs on four categories, just the 543 without a cycle are acc
 
   expect accepted == 543
 }
+
+test "the check of a reported cycle turns down false ones" {
+  linked = graph.Graph.of_lists([[1], [2], [0, 3], []])
+  expect has_cycle(linked, [0, 1, 2]) and has_cycle(linked, [2, 0, 1])
+  expect not has_cycle(linked, [])
+  expect not has_cycle(linked, [3])
+  expect not has_cycle(linked, [0, 1])
+  expect not has_cycle(linked, [2, 1, 0])
+}

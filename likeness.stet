@@ -16,6 +16,7 @@ import ./information {
   rarer_is_stronger,
 }
 import ./problem
+import ./soundness { has_problem, is_sound }
 
 // A category's name, and the names of its parents. A root has none.
 pub type Category = hierarchies.Category
@@ -53,6 +54,8 @@ pub type Taxonomy {
 // Makes a taxonomy with no items. The categories may come in any order. It fails if they're
 // circular, if one is listed twice or if a parent isn't listed.
 pub fn Taxonomy.new(categories: [Category]) -> Taxonomy fails Problem {
+  claim succeeds == is_sound(categories)
+  claim if fails refusal { has_problem(categories, refusal) }
   claim if succeeds {
     result.item_count() == 0 and identical(result.hierarchy, Hierarchy.new(categories))
   }

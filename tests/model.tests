@@ -195,3 +195,33 @@ test "the order of categories, parents and tags changes nothing" (seed: u32) {
   expect mirrored.taxonomy().rank(world.query.reversed(), 10)
     == world.taxonomy().rank(world.query, 10)
 }
+
+test "one more link is refused just if it closes a cycle, which is then named" (seed: u32) {
+  world = world_from(seed)
+  for at, child in world.names() {
+    for parent in world.names() {
+      var categories = copy world.categories
+      categories[at].parents.push(parent)
+      _ = Taxonomy.new(categories) catch :cycle(names) {
+        expect world.is_a(parent, child)
+        expect names.has(child) and names.has(parent)
+        expect Set.of(names).size == names.size
+        continue
+      }
+
+      expect not world.is_a(parent, child)
+    }
+  }
+}
+
+test "a repeated category or an unknown parent is named, wherever it is" (seed: u32) {
+  world = world_from(seed)
+  for at, name in world.names() {
+    expect Taxonomy.new(world.categories + [Category { name }]) fails :duplicate_category(named)
+      and named == name
+
+    var categories = copy world.categories
+    categories[at].parents.push("lost")
+    expect Taxonomy.new(categories) fails :unknown_parent(child, "lost") and child == name
+  }
+}
