@@ -39,6 +39,13 @@ pub spec fn is_tag_set(hierarchy: Hierarchy, tags: [Concept]) -> Bool {
   are_known(hierarchy, tags) and tags.strictly_sorted((a, b) => a < b)
 }
 
+// The problem names the first of these names that isn't a category.
+pub spec fn blames_first_unknown(hierarchy: Hierarchy, names: [Text], problem: Problem) -> Bool {
+  problem is :unknown_tag(culprit)
+    and names.find_where(name => not hierarchy.names.has(name)) is some(at)
+    and names[at] == culprit
+}
+
 // Returns the tags themselves and every category above them.
 pub fn ancestors(hierarchy: Hierarchy, tags: [Concept]) -> Set<Concept> {
   proved require are_known(hierarchy, tags)
@@ -106,6 +113,7 @@ pub fn concept_named(hierarchy: Hierarchy, name: Str) -> Concept fails Problem {
 // Reads a caller's tags. All of them come in through here, so no other code sees an implied one.
 pub fn tag_set(hierarchy: Hierarchy, names: [Text]) -> List<Concept> fails Problem {
   claim succeeds == every name in names { hierarchy.names.has(name) }
+  claim if fails problem { blames_first_unknown(hierarchy, names, problem) }
   claim if succeeds { is_tag_set(hierarchy, result) }
   claim if succeeds {
     every tag: Concept {

@@ -7,8 +7,8 @@ pub module
 part matching, ranking, laws
 
 import ./ancestry {
-  adds_nothing, ancestors, are_known, concept_named, falls_under, is_tag_set, is_under, numbered,
-  same_tag_set, tag_set,
+  adds_nothing, ancestors, are_known, blames_first_unknown, concept_named, falls_under, is_tag_set,
+  is_under, numbered, same_tag_set, tag_set,
 }
 import ./hierarchy as hierarchies { Concept, Hierarchy }
 import ./information {
@@ -71,6 +71,11 @@ pub fn Taxonomy.add(edit self, item: Str, tags: [Text]) fails Problem {
   claim succeeds
     == (not (old @item_names).has(item) and every tag in tags { @hierarchy.names.has(tag) })
   claim if fails { identical(self, old self) }
+  claim if fails refusal {
+    blames_first_unknown(@hierarchy, tags, refusal)
+      or (refusal is :duplicate_item(name) and name == item and @item_names.has(item))
+  }
+
   claim identical(@hierarchy, old @hierarchy)
   claim if succeeds { @item_names.position(item) == old @item_tags.size }
   claim (old @item_names).items().is_prefix_of(@item_names.items())
@@ -109,6 +114,7 @@ pub fn Taxonomy.item_count(self) -> Size { @item_tags.size }
 // How many items are tagged with this category, or with one beneath it.
 pub fn Taxonomy.count(self, category: Str) -> Size fails Problem {
   claim succeeds == @hierarchy.names.has(category)
+  claim if fails refusal { blames_first_unknown(@hierarchy, [category], refusal) }
   claim if @hierarchy.names.position(category) is some(concept) {
     succeeds and result == @item_tags.count(tags => falls_under(@hierarchy, tags, concept))
   }
@@ -118,6 +124,12 @@ pub fn Taxonomy.count(self, category: Str) -> Size fails Problem {
 
 // What it's worth to share this category: log2((item_count + 1) / (count + 1)).
 pub fn Taxonomy.information(self, category: Str) -> F64 fails Problem {
+  claim succeeds == @hierarchy.names.has(category)
+  claim if fails refusal { blames_first_unknown(@hierarchy, [category], refusal) }
+  claim if succeeds {
+    is_in_bits(result, information_of(@count(category), @item_count()))
+  }
+
   in_bits(@worth(concept_named(@hierarchy, category)))
 }
 
@@ -125,6 +137,7 @@ pub fn Taxonomy.information(self, category: Str) -> F64 fails Problem {
 // concept counts as its own ancestor.
 pub fn Taxonomy.similarity(self, a: Str, b: Str) -> F64 fails Problem {
   claim succeeds == (@hierarchy.names.has(a) and @hierarchy.names.has(b))
+  claim if fails refusal { blames_first_unknown(@hierarchy, [a, b], refusal) }
   claim if @hierarchy.names.position(a) is some(first)
       and @hierarchy.names.position(b) is some(second) {
     succeeds and is_in_bits(result, @best_score(first, [second]))
@@ -138,6 +151,8 @@ pub fn Taxonomy.similarity(self, a: Str, b: Str) -> F64 fails Problem {
 
 // The ancestor that `similarity` scores, or none if the concepts share none.
 pub fn Taxonomy.common_ancestor(self, a: Str, b: Str) -> Text? fails Problem {
+  claim succeeds == (@hierarchy.names.has(a) and @hierarchy.names.has(b))
+  claim if fails refusal { blames_first_unknown(@hierarchy, [a, b], refusal) }
   claim if @hierarchy.names.position(a) is some(first)
       and @hierarchy.names.position(b) is some(second) {
     succeeds
@@ -158,6 +173,7 @@ pub fn Taxonomy.common_ancestor(self, a: Str, b: Str) -> Text? fails Problem {
 // partner costs nothing, but a query tag that finds none lowers the mean.
 pub fn Taxonomy.compare(self, query: [Text], tags: [Text]) -> Comparison fails Problem {
   claim succeeds == every name in query + tags { @hierarchy.names.has(name) }
+  claim if fails refusal { blames_first_unknown(@hierarchy, query + tags, refusal) }
   claim if succeeds {
     @explains(tag_set(@hierarchy, query), tag_set(@hierarchy, tags), result)
   }
@@ -169,6 +185,7 @@ pub fn Taxonomy.compare(self, query: [Text], tags: [Text]) -> Comparison fails P
 // in which they were added. An item that shares no ancestor with any query tag is left out.
 pub fn Taxonomy.rank(self, query: [Text], limit: Size) -> List<Hit> fails Problem {
   claim succeeds == every name in query { @hierarchy.names.has(name) }
+  claim if fails refusal { blames_first_unknown(@hierarchy, query, refusal) }
   claim if succeeds { @are_best_hits(tag_set(@hierarchy, query), limit, result) }
 
   @best_hits(tag_set(@hierarchy, query), limit)

@@ -19,6 +19,7 @@ expect sample().count("animal") == 6
 expect sample().count("wolf") fails :unknown_tag("wolf")
 expect sample().information("dog") == 1.0
 expect sample().information("spaniel") == 2.0
+expect sample().information("wolf") fails :unknown_tag("wolf")
 expect Taxonomy.new(living_things()).information("dog") == 0.0
 
 test "an item counts once, however many tags and routes lead to a category" {
@@ -46,6 +47,8 @@ expect sample().common_ancestor("terrier", "spaniel") == "dog"
 expect sample().common_ancestor("terrier", "dog") == "dog"
 expect sample().common_ancestor("whale", "goldfish") == "animal"
 expect sample().common_ancestor("terrier", "fern") is none
+expect sample().common_ancestor("terrier", "wolf") fails :unknown_tag("wolf")
+expect sample().common_ancestor("fox", "wolf") fails :unknown_tag("fox")
 
 test "of two parents, the one with fewer items is the evidence" {
   var taxonomy = sample()

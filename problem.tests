@@ -1,0 +1,5 @@
+expect "{Problem.duplicate_category("dog")}" == `the category "dog" is listed twice`
+expect "{Problem.unknown_parent("dog", "pet")}" == `"dog" has the unknown parent "pet"`
+expect "{Problem.cycle(["dog"])}" == "the hierarchy is circular: dog -> dog"
+expect "{Problem.unknown_tag("wolf")}" == `the tag "wolf" isn't a category`
+expect "{Problem.duplicate_item("Lady")}" == `the item "Lady" has already been added`
