@@ -24,6 +24,29 @@ proof fn shares_most_with_itself(taxonomy: Taxonomy, a: Concept, b: Concept) {
   claim taxonomy.best_score(a, [b]) == taxonomy.best_score(b, [a])
 }
 
+// An item's repeated or implied tags change neither whether it's accepted nor what's stored, so no
+// later call can tell that they were there.
+pub proof fn add_ignores_implied_tags(
+  taxonomy: Taxonomy,
+  item: Text,
+  tags: List<Text>,
+  longer: List<Text>,
+) {
+  require adds_nothing(taxonomy.hierarchy, tags, longer)
+  claim if after_adding(taxonomy, item, tags) returns plain
+      and after_adding(taxonomy, item, longer) returns padded {
+    identical(plain, padded)
+  }
+
+  same_tag_set(taxonomy.hierarchy, tags, longer)
+}
+
+// A claim can't make a call that edits, so this makes it on a copy.
+fn after_adding(take taxonomy: Taxonomy, item: Str, tags: [Text]) -> (Taxonomy, Problem?) {
+  taxonomy.add(item, tags) catch refusal { return (taxonomy, refusal) }
+  (taxonomy, none)
+}
+
 // Adding query tags that are repeated or already implied leaves the ranking as it was.
 pub proof fn rank_ignores_implied_tags(
   taxonomy: Taxonomy,

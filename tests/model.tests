@@ -196,6 +196,19 @@ test "the order of categories, parents and tags changes nothing" (seed: u32) {
     == world.taxonomy().rank(world.query, 10)
 }
 
+// Puts every category that the tags imply in front of them, along with a repeat of each.
+fn World.padded(self, tags: [Text]) -> List<Text> {
+  @names().filter(name => tags.any(tag => @is_a(tag, name))) + tags
+}
+
+test "spelling out every implied tag changes nothing" (seed: u32) {
+  world = world_from(seed)
+  var padded = copy world
+  for edit item in padded.items { item.tags = world.padded(item.tags) }
+  expect padded.taxonomy().rank(world.padded(world.query), 10)
+    == world.taxonomy().rank(world.query, 10)
+}
+
 test "one more link is refused just if it closes a cycle, which is then named" (seed: u32) {
   world = world_from(seed)
   for at, child in world.names() {
