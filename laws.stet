@@ -1,4 +1,5 @@
-// The rules that compare two calls. This file is only here for its proofs.
+// Rules about what a caller sees, most of which compare two calls. This file is only here for its
+// proofs.
 
 part of likeness
 
@@ -82,4 +83,119 @@ pub proof fn compare_ignores_implied_tags(
   // Both calls read the same two tag sets.
   same_tag_set(taxonomy.hierarchy, query, longer_query)
   same_tag_set(taxonomy.hierarchy, tags, longer_tags)
+}
+
+// In a search for dog, nothing scores more than dog is worth, and anything that's tagged dog or
+// spaniel scores all of that.
+pub proof fn nothing_beats_what_was_asked_for(
+  taxonomy: Taxonomy,
+  query: List<Text>,
+  tags: List<Text>,
+) {
+  require query.size == 1
+
+  spec hierarchy = taxonomy.hierarchy
+  spec wanted = numbered(hierarchy, query)[0]
+
+  claim if taxonomy.compare(query, tags) returns comparison
+      and taxonomy.information(query[0]) returns worth {
+    comparison.score <= worth
+      and if falls_under(hierarchy, numbered(hierarchy, tags), wanted) { comparison.score == worth }
+  }
+
+  if tag_set(hierarchy, query) returns asked and tag_set(hierarchy, tags) returns kept {
+    prove asked.has(wanted)
+    prove every tag in asked { tag == wanted }
+    prove asked == [wanted]
+    prove taxonomy.mean_score(asked, kept) == taxonomy.best_score(wanted, kept)
+    own_worth_is_best(taxonomy, wanted, kept)
+    bits_keep_order(taxonomy.best_score(wanted, kept), taxonomy.exact_worth(wanted))
+  }
+}
+
+proof fn own_worth_is_best(taxonomy: Taxonomy, tag: Concept, tags: [Concept]) {
+  require 0 <= tag < taxonomy.counts.size
+  claim taxonomy.best_score(tag, tags) <= taxonomy.exact_worth(tag)
+  claim if falls_under(taxonomy.hierarchy, tags, tag) {
+    taxonomy.best_score(tag, tags) == taxonomy.exact_worth(tag)
+  }
+
+  ancestor_is_worth_no_more(taxonomy, tag, tag)
+  prove every ancestor in 0..taxonomy.counts.size {
+    if is_under(taxonomy.hierarchy, tag, ancestor) {
+      taxonomy.exact_worth(ancestor) <= taxonomy.exact_worth(tag)
+    }
+  } by {
+    ancestor_is_worth_no_more(taxonomy, tag, ancestor)
+  }
+}
+
+proof fn ancestor_is_worth_no_more(taxonomy: Taxonomy, concept: Concept, ancestor: Concept) {
+  require is_under(taxonomy.hierarchy, concept, ancestor)
+  claim 0 <= taxonomy.exact_worth(ancestor) <= taxonomy.exact_worth(concept)
+
+  prove every tags in taxonomy.item_tags {
+    if falls_under(taxonomy.hierarchy, tags, concept) {
+      falls_under(taxonomy.hierarchy, tags, ancestor)
+    }
+  } by {
+    falls_further(taxonomy.hierarchy, tags, concept, ancestor)
+  }
+
+  rarer_is_stronger(taxonomy.counts[concept], taxonomy.counts[ancestor], taxonomy.item_tags.size)
+}
+
+// The scores that a caller is shown never rise down a ranking, and no item is listed twice.
+pub proof fn hits_are_best_first(
+  taxonomy: Taxonomy,
+  query: List<Text>,
+  limit: Size,
+  i: Size,
+  j: Size,
+) {
+  claim if taxonomy.rank(query, limit) returns hits and i < j < hits.size {
+    hits[i].score >= hits[j].score and hits[i].item != hits[j].item
+  }
+
+  if taxonomy.rank(query, limit) returns hits
+      and i < j < hits.size
+      and tag_set(taxonomy.hierarchy, query) returns asked {
+    bits_keep_order(
+      taxonomy.item_score(asked, taxonomy.item_of(hits[j])),
+      taxonomy.item_score(asked, taxonomy.item_of(hits[i])),
+    )
+  }
+}
+
+// An item that shares any ancestor with the query is a hit, even one that's worth nothing, unless
+// the ranking is full. No other item is.
+pub proof fn hits_are_the_related_items(
+  taxonomy: Taxonomy,
+  query: List<Text>,
+  limit: Size,
+  item: Size,
+) {
+  require item < taxonomy.item_tags.size
+
+  spec hierarchy = taxonomy.hierarchy
+  spec shares_ancestor = any ancestor in 0..taxonomy.counts.size {
+    falls_under(hierarchy, numbered(hierarchy, query), ancestor)
+      and falls_under(hierarchy, taxonomy.item_tags[item], ancestor)
+  }
+
+  claim if taxonomy.rank(query, limit) returns hits {
+    if hits.any(hit => taxonomy.item_of(hit) == item) {
+      shares_ancestor
+    } else {
+      hits.size == limit or not shares_ancestor
+    }
+  }
+
+  prove every concept in 0..taxonomy.counts.size { taxonomy.exact_worth(concept) >= 0 } by {
+    ancestor_is_worth_no_more(taxonomy, concept, concept)
+  }
+
+  if tag_set(hierarchy, query) returns asked {
+    prove taxonomy.is_related(asked, item) == shares_ancestor
+  }
 }

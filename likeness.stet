@@ -7,8 +7,8 @@ pub module
 part matching, ranking, laws
 
 import ./ancestry {
-  adds_nothing, ancestors, are_known, blames_first_unknown, concept_named, falls_under, is_tag_set,
-  is_under, numbered, same_tag_set, tag_set,
+  adds_nothing, ancestors, are_known, blames_first_unknown, concept_named, falls_further,
+  falls_under, is_tag_set, is_under, numbered, same_tag_set, tag_set,
 }
 import ./hierarchy as hierarchies { Concept, Hierarchy }
 import ./information {
