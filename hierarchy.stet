@@ -191,6 +191,7 @@ spec fn is_deepest_first(names: [Text], depths: [Size]) -> Bool {
 
 // A category's depth is the length of its longest path to a root.
 fn depths_of(parents: [List<Int>]) -> List<Size> fails graph.Cycle {
+  proved require are_in_range(parents)
   claim if succeeds { are_depths(parents, result) }
   claim if fails cycle { is_cycle(parents, cycle.nodes) }
 
@@ -238,6 +239,7 @@ spec fn is_deeper(parents: [List<Int>], depths: [Size], child: Int) -> Bool {
 }
 
 fn parents_first(parents: [List<Int>]) -> List<Int> fails graph.Cycle {
+  proved require are_in_range(parents)
   claim if fails cycle { is_cycle(parents, cycle.nodes) }
   claim if succeeds {
     every child in 0..parents.size { result.has(child) }
@@ -260,7 +262,12 @@ fn parents_first(parents: [List<Int>]) -> List<Int> fails graph.Cycle {
     for parent in own { links.push((child, parent)) }
   }
 
-  linked = graph.Graph.from_edges(parents.size, links) else panic("a graph holds 2^30 links")
+  linked = graph.Graph.from_edges(parents.size, links) else {
+    // Only a hierarchy's size can lead here.
+    prove parents.size > 1 << 30 or links.size > 1 << 30
+    panic("a graph holds 2^30 links")
+  }
+
   order = linked.reverse_toposort() catch cycle {
     // The graph library proves its orders but not its cycles, so a cycle is checked here.
     if not has_cycle(linked, cycle.nodes) { panic("the graph library reports only real cycles") }
@@ -273,7 +280,7 @@ fn parents_first(parents: [List<Int>]) -> List<Int> fails graph.Cycle {
 fn has_cycle(linked: graph.Graph, nodes: [u32]) -> Bool {
   for at, node in nodes {
     next = nodes[if at + 1 < nodes.size { at + 1 } else { 0 }]
-    if not linked.successors(node).has(next) { return false }
+    if node >= linked.node_count or not linked.successors(node).has(next) { return false }
   }
 
   not nodes.is_empty()
@@ -282,6 +289,12 @@ fn has_cycle(linked: graph.Graph, nodes: [u32]) -> Bool {
 spec fn is_cycle(parents: [List<Int>], nodes: [u32]) -> Bool {
   nodes.size > 0 and every at, node in nodes {
     is_link(parents, node, nodes[if at + 1 < nodes.size { at + 1 } else { 0 }])
+  }
+}
+
+spec fn are_in_range(parents: [List<Int>]) -> Bool {
+  every own in parents {
+    every parent in own { 0 <= parent < parents.size }
   }
 }
 

@@ -62,6 +62,7 @@ test "the check of a reported cycle turns down false ones" {
   expect has_cycle(linked, [0, 1, 2]) and has_cycle(linked, [2, 0, 1])
   expect not has_cycle(linked, [])
   expect not has_cycle(linked, [3])
+  expect not has_cycle(linked, [4])
   expect not has_cycle(linked, [0, 1])
   expect not has_cycle(linked, [2, 1, 0])
 }

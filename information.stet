@@ -10,20 +10,23 @@ const one = 1 << binary_places
 // A Set, which holds the items' names, has no room for more.
 pub type ItemCount = Int where 0 <= it < 1 << 32
 
-pub type Score = Int where 0 <= it <= 32 * one
+pub const max_score = 32 * one
+
+pub type Score = Int where 0 <= it <= max_score
 
 // Returns log2((items + 1) / (count + 1)). The 1s keep a category with no items finite.
 pub fn information(count: ItemCount, items: ItemCount) -> Score {
   require count <= items
   claim result == information_of(count, items)
 
+  proof rarer_is_stronger(count, items, items)
   log2(items + 1) - log2(count + 1)
 }
 
 pub fn in_bits(score: Score) -> F64 { F64(score) / F64(one) }
 
 pub spec fn is_in_bits(bits: F64, score: Int) -> Bool {
-  0 <= score <= 32 * one and identical(bits, in_bits(score))
+  0 <= score <= max_score and identical(bits, in_bits(score))
 }
 
 pub spec fn information_of(count: Int, items: Int) -> Int {
@@ -36,9 +39,14 @@ pub spec fn information_of(count: Int, items: Int) -> Int {
 pub proof fn rarer_is_stronger(rare: Int, common: Int, items: Int) {
   require 0 <= rare <= common <= items
   claim information_of(rare, items) >= information_of(common, items) >= 0
+  claim if items < 1 << 32 { information_of(rare, items) <= max_score }
 
   log_never_falls(0, (rare + 1) * one, 0, (common + 1) * one, binary_places)
   log_never_falls(0, (common + 1) * one, 0, (items + 1) * one, binary_places)
+  if items < 1 << 32 {
+    log_is_in_range(rare + 1)
+    log_is_in_range(items + 1)
+  }
 }
 
 // Halving a number takes 1 from its logarithm, and squaring it doubles its logarithm, which brings
@@ -46,10 +54,14 @@ pub proof fn rarer_is_stronger(rare: Int, common: Int, items: Int) {
 fn log2(n: Int) -> Int {
   require 1 <= n <= 1 << 32
   claim result == finish_log(0, n * one, binary_places)
+  claim 0 <= result <= max_score
 
+  proof log_is_in_range(n)
   var log = 0, rest = n * one, places = binary_places
   while rest >= 2 * one or places > 0 {
     decreases (places, rest)
+    invariant log >= 0 and rest >= 0 and places >= 0
+    invariant finish_log(log, rest, places) == finish_log(0, n * one, binary_places)
 
     if rest >= 2 * one {
       (log, rest) = (log + 1, rest / 2)
@@ -64,9 +76,30 @@ fn log2(n: Int) -> Int {
 // What the loop in log2 ends with, from a given state.
 spec fn finish_log(log: Int, rest: Int, places: Int) -> Int {
   decreases (max(places, 0), max(rest, 0))
+  claim if log >= 0 { result >= log }
 
   if rest >= 2 * one { return finish_log(log + 1, rest / 2, places) }
   if places <= 0 { log } else { finish_log(2 * log, rest * rest / one, places - 1) }
+}
+
+proof fn log_is_in_range(n: Int) {
+  require 1 <= n <= 1 << 32
+  claim 0 <= finish_log(0, n * one, binary_places) <= max_score
+
+  log_never_falls(0, n * one, 0, (1 << 32) * one, binary_places)
+  powers_of_two_are_exact(0, 32, binary_places)
+}
+
+proof fn powers_of_two_are_exact(log: Int, doublings: Int, places: Int) {
+  require doublings >= 0, places >= 0
+  claim finish_log(log, (1 << doublings) * one, places) == (log + doublings) * (1 << places)
+  decreases doublings + places
+
+  if doublings > 0 {
+    powers_of_two_are_exact(log + 1, doublings - 1, places)
+  } else if places > 0 {
+    powers_of_two_are_exact(2 * log, 0, places - 1)
+  }
 }
 
 proof fn log_never_falls(log: Int, rest: Int, later_log: Int, later_rest: Int, places: Int) {
@@ -95,6 +128,6 @@ proof fn log_never_falls(log: Int, rest: Int, later_log: Int, later_rest: Int, p
 }
 
 pub proof fn bits_keep_order(low: Int, high: Int) {
-  claim if 0 <= low < high <= 32 * one { in_bits(low) < in_bits(high) }
-  claim if 0 <= low <= 32 * one { in_bits(low) <= in_bits(low) }
+  claim if 0 <= low < high <= max_score { in_bits(low) < in_bits(high) }
+  claim if 0 <= low <= max_score { in_bits(low) <= in_bits(low) }
 }

@@ -4,6 +4,9 @@
 
 pub module
 
+// A claim says nothing of a call that panics, so each index and sum has to be proved safe.
+must only panic explicitly
+
 part matching, ranking, laws
 
 import ./ancestry {
@@ -12,7 +15,7 @@ import ./ancestry {
 }
 import ./hierarchy as hierarchies { Concept, Hierarchy }
 import ./information {
-  ItemCount, Score, bits_keep_order, in_bits, information, information_of, is_in_bits,
+  ItemCount, Score, bits_keep_order, in_bits, information, information_of, is_in_bits, max_score,
   rarer_is_stronger,
 }
 import ./problem
@@ -54,6 +57,7 @@ pub type Taxonomy {
 // Makes a taxonomy with no items. The categories may come in any order. It fails if they're
 // circular, if one is listed twice or if a parent isn't listed.
 pub fn Taxonomy.new(categories: [Category]) -> Taxonomy fails Problem {
+  claim terminates
   claim succeeds == is_sound(categories)
   claim if fails refusal { has_problem(categories, refusal) }
   claim if succeeds {
@@ -68,6 +72,7 @@ pub fn Taxonomy.new(categories: [Category]) -> Taxonomy fails Problem {
 // Adds an item, which changes the scores of later calls. It fails if the name is in use or a tag
 // isn't a category.
 pub fn Taxonomy.add(edit self, item: Str, tags: [Text]) fails Problem {
+  claim terminates
   claim succeeds
     == (not (old @item_names).has(item) and every tag in tags { @hierarchy.names.has(tag) })
   claim if fails { identical(self, old self) }
@@ -95,6 +100,10 @@ pub fn Taxonomy.add(edit self, item: Str, tags: [Text]) fails Problem {
 }
 
 fn count_once(edit counts: List<ItemCount>, concepts: Set<Concept>) {
+  proved require every concept in concepts {
+    0 <= concept < counts.size and counts[concept] + 1 < 1 << 32
+  }
+
   claim counts.size == old counts.size
   claim every concept, count in counts {
     count == (old counts)[concept] + Int(concepts.has(concept))
@@ -113,6 +122,7 @@ pub fn Taxonomy.item_count(self) -> Size { @item_tags.size }
 
 // How many items are tagged with this category, or with one beneath it.
 pub fn Taxonomy.count(self, category: Str) -> Size fails Problem {
+  claim terminates
   claim succeeds == @hierarchy.names.has(category)
   claim if fails refusal { blames_first_unknown(@hierarchy, [category], refusal) }
   claim if @hierarchy.names.position(category) is some(concept) {
@@ -124,6 +134,7 @@ pub fn Taxonomy.count(self, category: Str) -> Size fails Problem {
 
 // What it's worth to share this category: log2((item_count + 1) / (count + 1)).
 pub fn Taxonomy.information(self, category: Str) -> F64 fails Problem {
+  claim terminates
   claim succeeds == @hierarchy.names.has(category)
   claim if fails refusal { blames_first_unknown(@hierarchy, [category], refusal) }
   claim if succeeds {
@@ -136,6 +147,7 @@ pub fn Taxonomy.information(self, category: Str) -> F64 fails Problem {
 // The information of the rarest ancestor that two concepts share, or 0 if they share none. A
 // concept counts as its own ancestor.
 pub fn Taxonomy.similarity(self, a: Str, b: Str) -> F64 fails Problem {
+  claim terminates
   claim succeeds == (@hierarchy.names.has(a) and @hierarchy.names.has(b))
   claim if fails refusal { blames_first_unknown(@hierarchy, [a, b], refusal) }
   claim if @hierarchy.names.position(a) is some(first)
@@ -151,6 +163,7 @@ pub fn Taxonomy.similarity(self, a: Str, b: Str) -> F64 fails Problem {
 
 // The ancestor that `similarity` scores, or none if the concepts share none.
 pub fn Taxonomy.common_ancestor(self, a: Str, b: Str) -> Text? fails Problem {
+  claim terminates
   claim succeeds == (@hierarchy.names.has(a) and @hierarchy.names.has(b))
   claim if fails refusal { blames_first_unknown(@hierarchy, [a, b], refusal) }
   claim if @hierarchy.names.position(a) is some(first)
@@ -172,6 +185,7 @@ pub fn Taxonomy.common_ancestor(self, a: Str, b: Str) -> Text? fails Problem {
 // Finds each query tag's best partner among `tags`. This runs one way: a tag that's nobody's
 // partner costs nothing, but a query tag that finds none lowers the mean.
 pub fn Taxonomy.compare(self, query: [Text], tags: [Text]) -> Comparison fails Problem {
+  claim terminates
   claim succeeds == every name in query + tags { @hierarchy.names.has(name) }
   claim if fails refusal { blames_first_unknown(@hierarchy, query + tags, refusal) }
   claim if succeeds {
@@ -184,6 +198,7 @@ pub fn Taxonomy.compare(self, query: [Text], tags: [Text]) -> Comparison fails P
 // Returns the `limit` items that best answer the query, best first. Those that tie are in the order
 // in which they were added. An item that shares no ancestor with any query tag is left out.
 pub fn Taxonomy.rank(self, query: [Text], limit: Size) -> List<Hit> fails Problem {
+  claim terminates
   claim succeeds == every name in query { @hierarchy.names.has(name) }
   claim if fails refusal { blames_first_unknown(@hierarchy, query, refusal) }
   claim if succeeds { @are_best_hits(tag_set(@hierarchy, query), limit, result) }

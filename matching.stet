@@ -17,21 +17,31 @@ fn Taxonomy.explain(self, query: [Concept], tags: [Concept]) -> Comparison {
     invariant matches.size == done
     invariant every at in 0..done { @is_best_match(query[at], tags, matches[at]) }
     invariant total == @total_score(query[..done], tags)
+    invariant 0 <= total <= done * max_score
 
     pairing = @pair(tag, partners)
     proof rarest_is_best(self, tag, tags, pairing)
-    total += @score_of(pairing)
+    total = plus(total, @score_of(pairing))
     matches.push(@match_of(tag, pairing))
   }
 
   Comparison { score: in_bits(mean(total, query.size)), matches }
 }
 
+fn plus(total: Int, score: Int) -> Int {
+  total.checked_add(score) else panic("a query has fewer than 2^28 tags")
+}
+
 fn mean(total: Int, tag_count: Size) -> Score {
+  proved require 0 <= total <= tag_count * max_score
+
   if tag_count == 0 { 0 } else { total / tag_count }
 }
 
 fn Taxonomy.match_of(self, tag: Concept, pairing: Pairing?) -> Match {
+  proved require 0 <= tag < @counts.size
+  proved require if pairing is some(found) { 0 <= found.partner <= found.ancestor < @counts.size }
+
   via = pairing.map(found => Connection {
     partner: @name_of(found.partner),
     ancestor: @name_of(found.ancestor),
@@ -40,7 +50,11 @@ fn Taxonomy.match_of(self, tag: Concept, pairing: Pairing?) -> Match {
   Match { tag: @name_of(tag), score: in_bits(@score_of(pairing)), via }
 }
 
-fn Taxonomy.name_of(self, concept: Concept) -> Text { @hierarchy.names.key_at(concept) }
+fn Taxonomy.name_of(self, concept: Concept) -> Text {
+  proved require 0 <= concept < @counts.size
+
+  @hierarchy.names.key_at(concept)
+}
 
 fn partners_among(hierarchy: Hierarchy, tags: [Concept]) -> Partners {
   proved require is_tag_set(hierarchy, tags)
@@ -106,10 +120,16 @@ fn Taxonomy.pair(self, tag: Concept, partners: Partners) -> Pairing? {
 }
 
 fn Taxonomy.score_of(self, pairing: Pairing?) -> Score {
+  proved require if pairing is some(found) { 0 <= found.ancestor < @counts.size }
+
   if pairing is some(found) { @worth(found.ancestor) } else { 0 }
 }
 
-fn Taxonomy.worth(self, concept: Concept) -> Score { information(@counts[concept], @item_count()) }
+fn Taxonomy.worth(self, concept: Concept) -> Score {
+  proved require 0 <= concept < @counts.size
+
+  information(@counts[concept], @item_count())
+}
 
 // The rest of this file is for the claims above, and is never built.
 

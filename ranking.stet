@@ -53,6 +53,7 @@ fn Taxonomy.candidates(self, query: [Concept]) -> List<Candidate> {
     invariant @are_candidates(query, item, candidates)
 
     if total != unrelated {
+      proof total_is_in_range(self, query, @item_tags[item])
       candidates.push(Candidate { item, score: mean(total, query.size) })
     }
   }
@@ -80,7 +81,7 @@ fn Taxonomy.add_scores(self, tag: Concept, edit totals: List<Int>) {
   for item, tags in @item_tags {
     best = highest(scores, tags)
     proof best_of_tags(self, tag, tags, scores, best)
-    if best != unrelated { totals[item] = max(totals[item], 0) + best }
+    if best != unrelated { totals[item] = plus(max(totals[item], 0), best) }
   }
 }
 
@@ -232,4 +233,14 @@ proof fn own_or_inherited(taxonomy: Taxonomy, tag: Concept, concept: Concept) {
       == (taxonomy.is_shared(tag, parents, ancestor)
         or (ancestor == concept and is_under(taxonomy.hierarchy, tag, concept)))
   }
+}
+
+proof fn total_is_in_range(taxonomy: Taxonomy, query: [Concept], tags: [Concept]) {
+  claim taxonomy.total_score(query, tags) <= query.size * max_score
+
+  prove every concept, count in taxonomy.counts { taxonomy.exact_worth(concept) <= max_score } by {
+    rarer_is_stronger(count, count, taxonomy.item_tags.size)
+  }
+
+  prove every tag in query { taxonomy.best_score(tag, tags) <= max_score }
 }
