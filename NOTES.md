@@ -11,6 +11,9 @@ SPEC.md leaves these open. Each says what the package does today.
   one way, from the query to the item, so an item's other tags cost it nothing.
 - **Does an implied query tag get a row in the explanation?** No. SPEC.md asks for a partner "for each
   tag", but also says that adding an implied tag changes nothing, and the second rule wins.
+- **Do two items tie if the formula gives them the same score from different counts?** Not always.
+  Each match is rounded first, so counts of 1 and 20 score a billionth of a bit less than 2 and 13.
+  The ranking follows the scores that it shows, and only equal ones keep the order of adding.
 
 ## Rules that must always hold
 1. An item counts once toward a category, however many of its tags or routes lead there.

@@ -137,3 +137,18 @@ test "an ancestor that every item has is worth nothing, but still makes a hit" {
   expect taxonomy.rank(["terrier"], 9)
     == [Hit { item: "Lady", score: 0.0, matches: [matched("terrier", 0.0, "spaniel", "dog")] }]
 }
+
+// By the formula the two would tie, since (1 + 1) * (20 + 1) == (2 + 1) * (13 + 1).
+test "rounding can part two items whose matches differ, and the order follows the scores shown" {
+  names: List<Text> = ["a", "b", "c", "d"]
+  var taxonomy = Taxonomy.new(names.map(name => Category { name }))
+  taxonomy.add("first", ["a", "b"])
+  taxonomy.add("second", ["c", "d"])
+  for (name, count) in [("b", 20), ("c", 2), ("d", 13)] {
+    for at in 1..count { taxonomy.add("{name}{at}", [name]) }
+  }
+
+  hits = taxonomy.rank(names, 2)
+  expect hits.map(hit => hit.item) == ["second", "first"]
+  expect 0.0 < hits[0].score - hits[1].score < 1e-9
+}
