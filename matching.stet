@@ -61,7 +61,12 @@ fn partners_among(hierarchy: Hierarchy, tags: [Concept]) -> Partners {
   claim result.tags == tags and are_partners(hierarchy, tags, result.beneath)
 
   var beneath = Map<Concept, Concept>()
-  for tag in tags {
+  for at, tag in tags {
+    // No earlier tag is beneath a category that's still missing, so this one would be its first.
+    invariant every concept: Concept {
+      beneath.has(concept) == falls_under(hierarchy, tags[..at], concept)
+    }
+
     spec earlier = beneath
     above = ancestors(hierarchy, [tag])
     for ancestor in above {
