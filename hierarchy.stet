@@ -204,8 +204,6 @@ fn depths_of(parents: [List<Int>]) -> List<Size> fails graph.Cycle {
     var depth = depths[child]
     for seen, parent in parents[child] {
       invariant every earlier in parents[child][..seen] { depths[earlier] < depth }
-      invariant if is_deeper(parents, depths, child) { depth == depths[child] }
-      invariant depth >= depths[child]
       invariant depth == 0 or any each in parents[child] { depth <= depths[each] + 1 }
 
       depth = max(depth, depths[parent] + 1)

@@ -43,10 +43,7 @@ pub proof fn rarer_is_stronger(rare: Int, common: Int, items: Int) {
 
   log_never_falls(0, (rare + 1) * one, 0, (common + 1) * one, binary_places)
   log_never_falls(0, (common + 1) * one, 0, (items + 1) * one, binary_places)
-  if items < 1 << 32 {
-    log_is_in_range(rare + 1)
-    log_is_in_range(items + 1)
-  }
+  if items < 1 << 32 { log_is_in_range(items + 1) }
 }
 
 // Halving a number takes 1 from its logarithm, and squaring it doubles its logarithm, which brings
@@ -60,7 +57,6 @@ fn log2(n: Int) -> Int {
   var log = 0, rest = n * one, places = binary_places
   while rest >= 2 * one or places > 0 {
     decreases (places, rest)
-    invariant log >= 0 and rest >= 0 and places >= 0
     invariant finish_log(log, rest, places) == finish_log(0, n * one, binary_places)
 
     if rest >= 2 * one {
@@ -87,19 +83,6 @@ proof fn log_is_in_range(n: Int) {
   claim 0 <= finish_log(0, n * one, binary_places) <= max_score
 
   log_never_falls(0, n * one, 0, (1 << 32) * one, binary_places)
-  powers_of_two_are_exact(0, 32, binary_places)
-}
-
-proof fn powers_of_two_are_exact(log: Int, doublings: Int, places: Int) {
-  require doublings >= 0, places >= 0
-  claim finish_log(log, (1 << doublings) * one, places) == (log + doublings) * (1 << places)
-  decreases doublings + places
-
-  if doublings > 0 {
-    powers_of_two_are_exact(log + 1, doublings - 1, places)
-  } else if places > 0 {
-    powers_of_two_are_exact(2 * log, 0, places - 1)
-  }
 }
 
 proof fn log_never_falls(log: Int, rest: Int, later_log: Int, later_rest: Int, places: Int) {

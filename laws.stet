@@ -121,6 +121,8 @@ proof fn own_worth_is_best(taxonomy: Taxonomy, tag: Concept, tags: [Concept]) {
   }
 
   ancestor_is_worth_no_more(taxonomy, tag, tag)
+
+  // Whatever the tag shares is one of its ancestors, and each of those has all of its items.
   prove every ancestor in 0..taxonomy.counts.size {
     if is_under(taxonomy.hierarchy, tag, ancestor) {
       taxonomy.exact_worth(ancestor) <= taxonomy.exact_worth(tag)

@@ -241,6 +241,4 @@ proof fn total_is_in_range(taxonomy: Taxonomy, query: [Concept], tags: [Concept]
   prove every concept, count in taxonomy.counts { taxonomy.exact_worth(concept) <= max_score } by {
     rarer_is_stronger(count, count, taxonomy.item_tags.size)
   }
-
-  prove every tag in query { taxonomy.best_score(tag, tags) <= max_score }
 }

@@ -53,7 +53,6 @@ pub proof fn numbering_shows_soundness(hierarchy: Hierarchy, categories: [Catego
   prove every problem: Problem { not has_problem(categories, problem) } by {
     if problem is :cycle(names) and has_problem(categories, problem) {
       numbers_rise(hierarchy, categories, names, names.size - 1)
-      prove lists_link(categories, names[names.size - 1], names[0])
     }
   }
 }
@@ -64,10 +63,7 @@ proof fn numbers_rise(hierarchy: Hierarchy, categories: [Category], path: [Text]
   claim (hierarchy.names.position(path[0]) else -1) <= (hierarchy.names.position(path[end]) else -1)
   decreases end
 
-  if end > 0 {
-    numbers_rise(hierarchy, categories, path, end - 1)
-    prove lists_link(categories, path[end - 1], path[end])
-  }
+  if end > 0 { numbers_rise(hierarchy, categories, path, end - 1) }
 }
 
 pub proof fn reordering_adds_no_problem(categories: [Category], ordered: [Category]) {
