@@ -118,7 +118,11 @@ fn count_once(edit counts: List<ItemCount>, concepts: Set<Concept>) {
   }
 }
 
-pub fn Taxonomy.item_count(self) -> Size { @item_tags.size }
+pub fn Taxonomy.item_count(self) -> Size {
+  claim result == @item_names.size
+
+  @item_tags.size
+}
 
 // How many items are tagged with this category, or with one beneath it.
 pub fn Taxonomy.count(self, category: Str) -> Size fails Problem {
@@ -138,7 +142,7 @@ pub fn Taxonomy.information(self, category: Str) -> F64 fails Problem {
   claim succeeds == @hierarchy.names.has(category)
   claim if fails refusal { blames_first_unknown(@hierarchy, [category], refusal) }
   claim if succeeds {
-    is_in_bits(result, information_of(@count(category), @item_count()))
+    is_in_bits(result, information_of(@count(category), @item_names.size))
   }
 
   in_bits(@worth(concept_named(@hierarchy, category)))
