@@ -19,11 +19,12 @@ SPEC.md leaves these open. Each says what the package does today.
 1. An item counts once toward a category, however many of its tags or routes lead there.
 2. No concept is more similar to another than to itself.
 3. Adding a tag that a more specific one already implies changes nothing, on an item or in a query.
-4. A circular hierarchy is refused.
+4. A circular hierarchy is refused, and a sound one is accepted.
 5. The ancestor shown for a tag is really shared with its partner, and no tag of the item shares a
    rarer one.
 6. No item is ranked below, or left out in favor of, one that scores less.
 7. An item that's refused changes nothing.
+8. A refusal names a real culprit.
 
 ## Other rules
 - Names are compared exactly, so "Dog" and "dog" are different categories.

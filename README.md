@@ -75,28 +75,52 @@ best ten for five tags took 0.15 s. Each further hit took about 40 µs, and the 
 (test/scale.stet).
 
 ## What's proved
-These hold for every call that returns.
+These hold for every call that doesn't panic, and the last section says when one can.
+
+**Hierarchies and items**
+- A hierarchy with a cycle, a repeated category or an unknown parent is never accepted. One that's
+  accepted has just the categories and links that were given.
+- A hierarchy is only refused for a fault that it really has, so a sound one never is. For a cycle,
+  that rests on a check at run time (see below).
+- `add` refuses just a name that's in use or an unknown tag, and then changes nothing. The other
+  calls refuse just an unknown tag. A refusal names that item, or the first unknown tag.
 - A category's count is the number of items beneath it, each counted once.
+- Adding a tag that's repeated or implied changes nothing in what `add` accepts and stores, or in
+  what `compare` and `rank` return.
+
+**Scores**
+- `information` returns the worth of a category's count, by the same whole-number logarithm as
+  every other score. A rarer category is never worth less, and none is worth less than 0.
 - No concept is more similar to another than to itself, and two concepts score the same either way
   round.
-- Adding a tag that's repeated or implied changes nothing in what `add` stores, or in what `compare`
-  and `rank` return.
-- A circular hierarchy is never accepted, and one that's accepted has just the categories and links
-  that were given.
+- When `compare` is asked for one tag, anything at or beneath that tag scores its `information`, and
+  nothing scores more.
+
+**Matches and rankings**
 - The ancestor in a match is shared by the tag and its partner, and no other tag of the item shares
-  a rarer one. A rarer ancestor never scores less.
-- `rank` returns items best first, each with its own score and matches. It only leaves out a related
-  item if `limit` others rank above it.
-- `add` refuses just a name that's in use or an unknown tag, and then changes nothing.
+  a rarer one. `common_ancestor` follows the same rule.
+- Of equally rare ancestors the deepest is shown, and then the first by name. The partner is chosen
+  the same way among the tags beneath that ancestor, and the matches are listed in that order.
+- `rank` returns items best first, each once and with its own score and matches. Those with equal
+  scores are in the order in which they were added.
+- An item is only a hit if it shares an ancestor with the query, and then it's only left out if
+  `limit` others rank above it.
 
 ## What's only tested
-- That every sound hierarchy is accepted, and that a reported cycle is real. Both are tried on every
-  graph of four categories.
-- That the scores, which are worked out in whole numbers, match the formula to eight decimal places.
-- That `information` returns a category's worth, and that an item beneath a query tag outscores one
-  that's only related to it.
-- Which partner or ancestor wins a tie, the order of the matches, and that the order of the
-  categories makes no difference.
+- That the whole-number logarithm, once it's turned into a float, matches the formula to eight
+  decimal places, and that one more item always lowers a category's worth. Both are tried on every
+  count in a catalog of a hundred million items (test/logarithm.stet).
+- That an item beneath a query tag scores strictly more than one that's only related to it.
+- That the graph library's search doesn't panic or report a false cycle. It's tried on every graph
+  of four categories, on generated ones, and on one of 100,000 levels.
+- That the order in which the categories are given makes no difference.
+- The wording of a `Problem`.
 
-Indexes and overflow are checked at run time where they aren't proved. The package panics beyond
-2^30 categories or links, or 2^32 - 1 items.
+tests/model.tests also compares counts, scores, matches and rankings with a slow, plain model.
+
+## What's checked at run time
+It's proved that every call ends, and that no index or sum in the package's own code goes out of
+range. It panics on purpose:
+- if the graph library reports a cycle that isn't there, which is checked each time it reports one
+- beyond 2^30 categories or links, or 2^32 - 1 items
+- if a query's total score overflows, which takes at least 2^28 tags.
