@@ -1,3 +1,4 @@
+import tasks
 import ./samples { living_things }
 
 // With seven items, a category that has one is worth 2 bits, and one that has three is worth 1.
@@ -107,6 +108,18 @@ test "an implied tag changes nothing on an item" {
   plain.add("Jock", ["terrier"])
   padded.add("Jock", ["animal", "terrier", "dog", "terrier"])
   expect plain == padded
+}
+
+test "repeating a tag that has many parents takes little memory" {
+  parents = List.filled_by(3_000, at => "p{at}")
+  categories = parents.map(name => Category { name }) + [Category { name: "hub", parents }]
+  count = tasks.isolated(limits: tasks.Limits { memory: 16 << 20 }, () => {
+    var taxonomy = Taxonomy.new(categories)
+    taxonomy.add("item", List.filled(3_000, "hub"))
+    taxonomy.count("p0")
+  })
+
+  expect count == 1
 }
 
 fn ranked(taxonomy: Taxonomy, query: [Text], limit: Size = 100) -> List<Text> {
