@@ -99,11 +99,23 @@ fn most_specific(hierarchy: Hierarchy, tags: [Concept]) -> List<Concept> {
 
   claim result.strictly_sorted((a, b) => a < b)
 
-  implied = ancestors(hierarchy, tags.flat_map(tag => hierarchy.parents[tag]))
-  var kept = tags.filter(tag => not implied.has(tag))
-  kept.sort()
-  kept.dedup()
-  kept
+  // Repeats go first, or each would add its own copy of the tag's parents.
+  var distinct = tags.sorted()
+  distinct.dedup()
+  prove every tag: Concept { distinct.has(tag) == tags.has(tag) }
+  prove distinct.strictly_sorted((a, b) => a < b)
+  implied = implied_by(hierarchy, distinct)
+  distinct.filter(tag => not implied.has(tag))
+}
+
+// Returns every category that's above one of the tags.
+fn implied_by(hierarchy: Hierarchy, tags: [Concept]) -> Set<Concept> {
+  proved require are_known(hierarchy, tags)
+  claim every concept: Concept {
+    result.has(concept) == any tag in tags { tag != concept and is_under(hierarchy, tag, concept) }
+  }
+
+  ancestors(hierarchy, tags.flat_map(tag => hierarchy.parents[tag]))
 }
 
 pub fn concept_named(hierarchy: Hierarchy, name: Str) -> Concept fails Problem {
