@@ -122,6 +122,27 @@ test "repeating a tag that has many parents takes little memory" {
   expect count == 1
 }
 
+test "tags that share a long line of ancestors take little time, on either side" {
+  var categories: List<Category> = [Category { name: "s0" }], leaves = List<Text>()
+  for at in 1..=20_000 {
+    categories.push(Category { name: "s{at}", parents: ["s{at - 1}"] })
+    categories.push(Category { name: "t{at}", parents: ["s{at}"] })
+    leaves.push("t{at}")
+  }
+
+  var taxonomy = Taxonomy.new(categories)
+  taxonomy.add("item", leaves)
+  limits = tasks.Limits { cpu: :total(1s) }
+  if each(true, false) {
+    hits = tasks.isolated(limits: limits, () => taxonomy.rank(["s0"], 1))
+    expect hits[0].matches == [matched("s0", 0.0, "t20000", "s0")]
+  } else {
+    comparison = tasks.isolated(limits: limits, () => taxonomy.compare(leaves, ["s0"]))
+    expect comparison.matches.size == leaves.size
+    expect comparison.matches.all(found => found == matched(found.tag, 0.0, "s0", "s0"))
+  }
+}
+
 fn ranked(taxonomy: Taxonomy, query: [Text], limit: Size = 100) -> List<Text> {
   taxonomy.rank(query, limit).map(hit => hit.item)
 }
