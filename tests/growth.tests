@@ -1,5 +1,5 @@
-// No claim is about cost, so this checks that a call's memory stays in proportion to its input. It
-// gives each kind of tag list to each call that takes one, in each shape of hierarchy.
+// No claim is about cost, so this checks that a call's work and memory stay in proportion to its
+// input. It gives each kind of tag list to each call that takes one, in each shape of hierarchy.
 
 import likeness { Category, Taxonomy }
 import random
@@ -7,15 +7,15 @@ import tasks
 
 const category_count = 5_000
 
-// For each category, link and tag. This is several times what any call needs, and far less than one
-// would need if its cost grew with the square of its input.
+// For each category, link and tag. These are a few times what any call needs, and far less than one
+// would need if its cost grew with the square of its input. A test counts CPU time in steps, so the
+// machine's speed makes no difference.
 const bytes_each = 500
+const cpu_each = 4us
 
 type Shape = chain | comb | ladder | star | funnel | tangle
 type Tags = top_down | bottom_up | leaves | most_parents_repeated | drawn
 type Call = add | compare_query | compare_tags | compare_both | rank_query | rank_item
-
-data TooCostly { shape: Text, tags: Text, call: Text, reason: Text }
 
 // A category's parents all have lower numbers than it does.
 fn Shape.parents(self, at: Int, edit rng: random.Rng) -> List<Int> {
@@ -70,26 +70,18 @@ fn Call.make(self, take taxonomy: Taxonomy, tags: [Text]) {
   }
 }
 
-fn main() {
+test "a call's cost is in proportion to its input" {
+  set_time_limit(120s)
   var rng = random.new(1)
-  for shape in Shape.all {
-    categories = List.filled_by(category_count, at => {
-      Category { name: "c{at}", parents: shape.parents(at, edit rng).map(parent => "c{parent}") }
-    })
+  shape = each(Shape.all)
+  categories = List.filled_by(category_count, at => {
+    Category { name: "c{at}", parents: shape.parents(at, edit rng).map(parent => "c{parent}") }
+  })
 
-    taxonomy = Taxonomy.new(categories)
-    for kind in Tags.all {
-      tags = kind.among(categories, edit rng)
-      input = categories.size + categories.sum(category => category.parents.size) + tags.size
-      limits = tasks.Limits { memory: input * bytes_each }
-      for call in Call.all {
-        tasks.isolated(
-          limits: limits,
-          () => call.make(taxonomy, tags),
-        ) catch tasks.StopReport(stop) {
-          fail TooCostly { shape: shape.name, tags: kind.name, call: call.name, reason: "{stop}" }
-        }
-      }
-    }
-  }
+  taxonomy = Taxonomy.new(categories)
+  tags = each(Tags.all).among(categories, edit rng)
+  call = each(Call.all)
+  input = categories.size + categories.sum(category => category.parents.size) + tags.size
+  limits = tasks.Limits { cpu: :total(cpu_each * input), memory: bytes_each * input }
+  expect tasks.isolated(limits: limits, () => call.make(taxonomy, tags)) succeeds
 }
