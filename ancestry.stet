@@ -46,17 +46,50 @@ pub spec fn blames_first_unknown(hierarchy: Hierarchy, names: [Text], problem: P
     and names[at] == culprit
 }
 
+// The set has the parents of all its members.
+pub spec fn is_closed(hierarchy: Hierarchy, set: Set<Concept>) -> Bool {
+  every child in set {
+    0 <= child < hierarchy.parents.size
+      and every parent in hierarchy.parents[child] { set.has(parent) }
+  }
+}
+
 // Returns the tags themselves and every category above them.
 pub fn ancestors(hierarchy: Hierarchy, tags: [Concept]) -> Set<Concept> {
   proved require are_known(hierarchy, tags)
   claim every concept: Concept { result.has(concept) == falls_under(hierarchy, tags, concept) }
+  claim is_closed(hierarchy, result)
+
+  var found = Set<Concept>()
+  add_ancestors(hierarchy, tags, edit found)
+  found
+}
+
+// Adds the tags and every category above them to the end of `found`. The walk stops at those that
+// are already there, so however many calls share a set, each category is only visited once.
+pub fn add_ancestors(hierarchy: Hierarchy, tags: [Concept], edit found: Set<Concept>) {
+  proved require are_known(hierarchy, tags) and is_closed(hierarchy, found)
+  claim every concept: Concept {
+    found.has(concept) == ((old found).has(concept) or falls_under(hierarchy, tags, concept))
+  }
+
+  claim (old found).items().is_prefix_of(found.items())
+  claim is_closed(hierarchy, found)
   claim terminates
 
   // A Set keeps the order of its keys, so it's also the queue of those still to visit.
-  var found = Set.of(tags), visited = 0
+  var visited = found.size
+  found.extend(tags)
   while visited < found.size {
     decreases hierarchy.parents.size - visited
-    invariant every concept in found { falls_under(hierarchy, tags, concept) }
+    invariant (old found).size <= visited <= found.size
+    invariant (old found).items().is_prefix_of(found.items())
+    invariant every concept in old found { found.has(concept) }
+    invariant every tag in tags { found.has(tag) }
+    invariant every concept in found {
+      (old found).has(concept) or falls_under(hierarchy, tags, concept)
+    }
+
     invariant every at in 0..visited {
       every parent in hierarchy.parents[found.key_at(at)] { found.has(parent) }
     }
@@ -65,22 +98,16 @@ pub fn ancestors(hierarchy: Hierarchy, tags: [Concept]) -> Set<Concept> {
     proof pigeonhole_in_range(found.keys(), concept => concept, 0, hierarchy.parents.size)
 
     child = found.key_at(visited)
+    prove not (old found).has(child)
     prove every parent in hierarchy.parents[child] { falls_under(hierarchy, tags, parent) } by {
       falls_further(hierarchy, tags, child, parent)
     }
 
-    spec earlier = found
-    for seen, parent in hierarchy.parents[child] {
-      invariant earlier.items().is_prefix_of(found.items())
-      invariant every concept in earlier { found.has(concept) }
-      invariant every concept in hierarchy.parents[child][..seen] { found.has(concept) }
-
-      found.add(parent)
-    }
-
+    found.extend(hierarchy.parents[child])
     visited += 1
   }
 
+  prove is_closed(hierarchy, found)
   prove every concept: Concept {
     every tag in tags {
       if is_under(hierarchy, tag, concept) { found.has(concept) }
@@ -88,8 +115,6 @@ pub fn ancestors(hierarchy: Hierarchy, tags: [Concept]) -> Set<Concept> {
   } by {
     stays_inside(hierarchy, found, tag, concept)
   }
-
-  found
 }
 
 // Drops each tag that's repeated or that another implies, and puts the rest in order.
@@ -187,12 +212,7 @@ pub proof fn falls_further(hierarchy: Hierarchy, tags: [Concept], low: Int, high
 
 // No path leads out of a set that has the parents of all its members.
 proof fn stays_inside(hierarchy: Hierarchy, set: Set<Concept>, low: Concept, high: Concept) {
-  require every child in set {
-    0 <= child < hierarchy.parents.size
-      and every parent in hierarchy.parents[child] { set.has(parent) }
-  }
-
-  require set.has(low), is_under(hierarchy, low, high)
+  require is_closed(hierarchy, set), set.has(low), is_under(hierarchy, low, high)
   claim set.has(high)
   decreases hierarchy.parents.size - low
 

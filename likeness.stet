@@ -10,8 +10,8 @@ must only panic explicitly
 part matching, ranking, laws
 
 import ./ancestry {
-  adds_nothing, ancestors, are_known, blames_first_unknown, concept_named, falls_further,
-  falls_under, is_tag_set, is_under, numbered, same_tag_set, tag_set,
+  add_ancestors, adds_nothing, ancestors, are_known, blames_first_unknown, concept_named,
+  falls_further, falls_under, is_closed, is_tag_set, is_under, numbered, same_tag_set, tag_set,
 }
 import ./hierarchy as hierarchies { Concept, Hierarchy }
 import ./information {
@@ -160,7 +160,7 @@ pub fn Taxonomy.similarity(self, a: Str, b: Str) -> F64 fails Problem {
   }
 
   (first, second) = (concept_named(@hierarchy, a), concept_named(@hierarchy, b))
-  pairing = @pair(first, partners_among(@hierarchy, [second]))
+  pairing = @pairings([first], [second])[0]
   proof rarest_is_best(self, first, [second], pairing)
   in_bits(@score_of(pairing))
 }
@@ -182,7 +182,7 @@ pub fn Taxonomy.common_ancestor(self, a: Str, b: Str) -> Text? fails Problem {
   }
 
   (first, second) = (concept_named(@hierarchy, a), concept_named(@hierarchy, b))
-  pairing = try @pair(first, partners_among(@hierarchy, [second]))
+  pairing = try @pairings([first], [second])[0]
   @name_of(pairing.ancestor)
 }
 

@@ -5,13 +5,13 @@ part of likeness
 data Pairing { partner: Concept, ancestor: Concept }
 
 // Every category that some tags fall under, each with the first of those tags that's beneath it.
-type Partners { tags: List<Concept>, beneath: Map<Concept, Concept> }
+type Partners = Map<Concept, Concept>
 
 fn Taxonomy.explain(self, query: [Concept], tags: [Concept]) -> Comparison {
   proved require are_known(@hierarchy, query) and is_tag_set(@hierarchy, tags)
   claim @explains(query, tags, result)
 
-  partners = partners_among(@hierarchy, tags)
+  pairings = @pairings(query, tags)
   var matches = List<Match>(), total = 0
   for done, tag in query {
     invariant matches.size == done
@@ -19,7 +19,7 @@ fn Taxonomy.explain(self, query: [Concept], tags: [Concept]) -> Comparison {
     invariant total == @total_score(query[..done], tags)
     invariant 0 <= total <= done * max_score
 
-    pairing = @pair(tag, partners)
+    pairing = pairings[done]
     proof rarest_is_best(self, tag, tags, pairing)
     total = plus(total, @score_of(pairing))
     matches.push(@match_of(tag, pairing))
@@ -58,39 +58,42 @@ fn Taxonomy.name_of(self, concept: Concept) -> Text {
 
 fn partners_among(hierarchy: Hierarchy, tags: [Concept]) -> Partners {
   proved require is_tag_set(hierarchy, tags)
-  claim result.tags == tags and are_partners(hierarchy, tags, result.beneath)
+  claim are_partners(hierarchy, tags, result)
 
-  var beneath = Map<Concept, Concept>()
+  var found = Set<Concept>(), beneath = Map<Concept, Concept>()
   for at, tag in tags {
-    // No earlier tag is beneath a category that's still missing, so this one would be its first.
+    invariant is_closed(hierarchy, found)
     invariant every concept: Concept {
-      beneath.has(concept) == falls_under(hierarchy, tags[..at], concept)
+      found.has(concept) == falls_under(hierarchy, tags[..at], concept)
     }
 
-    spec earlier = beneath
-    above = ancestors(hierarchy, [tag])
-    for ancestor in above {
+    invariant every concept: Concept { beneath.has(concept) == found.has(concept) }
+    invariant every concept, partner in beneath {
+      is_first_under(hierarchy, tags, partner, concept)
+    }
+
+    // No earlier tag is beneath a category that's new to the set, so this one is its first.
+    spec earlier = found
+    first_new = found.size
+    add_ancestors(hierarchy, [tag], edit found)
+    for position in first_new..found.size {
       invariant every concept: Concept {
-        beneath.has(concept)
-          == (earlier.has(concept) or (above.has(concept) and not _rest.has(concept)))
+        beneath.has(concept) == (found.position(concept) is some(other) and other < position)
       }
 
       invariant every concept, partner in beneath {
         is_first_under(hierarchy, tags, partner, concept)
       }
 
-      _ = beneath.get_or_insert(ancestor, tag)
+      prove not earlier.has(found.key_at(position))
+      beneath[found.key_at(position)] = tag
     }
   }
 
-  Partners { tags, beneath }
+  beneath
 }
 
-spec fn are_partners(
-  hierarchy: Hierarchy,
-  tags: [Concept],
-  beneath: Map<Concept, Concept>,
-) -> Bool {
+spec fn are_partners(hierarchy: Hierarchy, tags: [Concept], beneath: Partners) -> Bool {
   (every concept: Concept {
     beneath.has(concept) == falls_under(hierarchy, tags, concept)
   }) and every concept, partner in beneath { is_first_under(hierarchy, tags, partner, concept) }
@@ -108,20 +111,51 @@ spec fn is_first_under(
   }
 }
 
-// Returns none if the tag shares no ancestor with any partner. Of two ancestors that are equally
-// rare, the deeper wins, since it has the lower number.
-fn Taxonomy.pair(self, tag: Concept, partners: Partners) -> Pairing? {
-  proved require 0 <= tag < @counts.size
-    and are_partners(@hierarchy, partners.tags, partners.beneath)
-  claim @is_best_pairing(tag, partners.tags, result)
+// Finds the best pairing of each query tag, or none if it shares no ancestor with any of the tags.
+// A category's best is its own or a parent's, so query tags share the work on their ancestors.
+fn Taxonomy.pairings(self, query: [Concept], tags: [Concept]) -> List<Pairing?> {
+  proved require are_known(@hierarchy, query) and is_tag_set(@hierarchy, tags)
+  claim result.size == query.size
+  claim every at, tag in query { @is_best_pairing(tag, tags, result[at]) }
 
-  shared = ancestors(@hierarchy, [tag]).keys().filter(concept => partners.beneath.has(concept))
-  prove every concept in 0..@counts.size {
-    shared.has(concept) == @is_shared(tag, partners.tags, concept)
+  partners = partners_among(@hierarchy, tags)
+  above = ancestors(@hierarchy, query)
+  order = above.keys().sorted()
+  prove every concept: Concept { order.has(concept) == above.has(concept) }
+  var best = Map<Concept, Pairing?>()
+
+  // Parents have higher numbers, so they're done before their children.
+  for at, concept in reverse order {
+    invariant every done in order[at..] { best.has(done) }
+    invariant every done, pairing in best { @is_best_pairing(done, tags, pairing) }
+
+    prove every parent in @hierarchy.parents[concept] { order[at + 1..].has(parent) }
+    pairing = @pair(concept, tags, partners, best)
+    best[concept] = pairing
   }
 
-  ancestor = try shared.min_by(concept => (@counts[concept], concept))
-  Pairing { partner: partners.beneath[ancestor], ancestor }
+  query.map(tag => best[tag])
+}
+
+// Of two ancestors that are equally rare, the deeper wins, since it has the lower number.
+fn Taxonomy.pair(
+  self,
+  concept: Concept,
+  tags: [Concept],
+  partners: Partners,
+  best: Map<Concept, Pairing?>,
+) -> Pairing? {
+  proved require 0 <= concept < @counts.size and are_partners(@hierarchy, tags, partners)
+  proved require every parent in @hierarchy.parents[concept] {
+    best.has(parent) and @is_best_pairing(parent, tags, best[parent])
+  }
+
+  claim @is_best_pairing(concept, tags, result)
+
+  var choices = @hierarchy.parents[concept].filter_map(parent => best[parent])
+  if partners.get(concept) is some(partner) { choices.push(Pairing { partner, ancestor: concept }) }
+
+  choices.min_by(choice => (@counts[choice.ancestor], choice.ancestor))
 }
 
 fn Taxonomy.score_of(self, pairing: Pairing?) -> Score {
