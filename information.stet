@@ -23,7 +23,13 @@ pub fn information(count: ItemCount, items: ItemCount) -> Score {
   log2(items + 1) - log2(count + 1)
 }
 
-pub fn in_bits(score: Score) -> F64 { F64(score) / F64(one) }
+// The claims about scores call this too, so only its own claims can tell if it's wrong.
+pub fn in_bits(score: Score) -> F64 {
+  claim if score == 0 { result == 0.0 }
+  claim if score == one { result == 1.0 }
+
+  F64(score) / F64(one)
+}
 
 pub spec fn is_in_bits(bits: F64, score: Int) -> Bool {
   0 <= score <= max_score and identical(bits, in_bits(score))

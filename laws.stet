@@ -25,6 +25,25 @@ proof fn shares_most_with_itself(taxonomy: Taxonomy, a: Concept, b: Concept) {
   claim taxonomy.best_score(a, [b]) == taxonomy.best_score(b, [a])
 }
 
+// A score that a caller is shown is never negative, and concepts that share nothing score just 0.
+pub proof fn scores_start_at_zero(taxonomy: Taxonomy, a: Text, b: Text) {
+  claim if taxonomy.information(a) returns worth { worth >= 0.0 }
+  claim if taxonomy.similarity(a, b) returns score { score >= 0.0 }
+  claim if taxonomy.similarity(a, b) returns score
+      and taxonomy.common_ancestor(a, b) returns ancestor
+      and ancestor is none {
+    score == 0.0
+  }
+
+  names = taxonomy.hierarchy.names
+  if names.position(a) is some(first) {
+    bits_keep_order(0, taxonomy.exact_worth(first))
+    if names.position(b) is some(second) {
+      bits_keep_order(0, taxonomy.best_score(first, [second]))
+    }
+  }
+}
+
 // An item's repeated or implied tags change neither whether it's accepted nor what's stored, so no
 // later call can tell that they were there.
 pub proof fn add_ignores_implied_tags(
