@@ -143,6 +143,19 @@ test "tags that share a long line of ancestors take little time, on either side"
   }
 }
 
+test "many hits for a tag with a long line of ancestors take little time" {
+  var taxonomy = Taxonomy.new(List.filled_by(10_000, at => {
+    Category { name: "s{at}", parents: if at == 0 { [] } else { ["s{at - 1}"] } }
+  }))
+
+  for at in 0..10_000 { taxonomy.add("i{at}", ["s0"]) }
+
+  limits = tasks.Limits { cpu: :total(1s) }
+  hits = tasks.isolated(limits: limits, () => taxonomy.rank(["s9999"], 10_000))
+  expect hits.size == 10_000
+  expect hits.all(hit => hit.matches == [matched("s9999", 0.0, "s0", "s0")])
+}
+
 fn ranked(taxonomy: Taxonomy, query: [Text], limit: Size = 100) -> List<Text> {
   taxonomy.rank(query, limit).map(hit => hit.item)
 }
