@@ -15,7 +15,7 @@ const cpu_each = 4us
 
 type Shape = chain | comb | ladder | star | funnel | tangle
 type Tags = top_down | bottom_up | leaves | most_parents_repeated | drawn
-type Call = add | compare_query | compare_tags | compare_both | rank_query | rank_item
+type Call = add | compare_query | compare_tags | compare_both | rank_query | rank_item | rank_all
 
 // A category's parents all have lower numbers than it does.
 fn Shape.parents(self, at: Int, edit rng: random.Rng) -> List<Int> {
@@ -66,6 +66,11 @@ fn Call.make(self, take taxonomy: Taxonomy, tags: [Text]) {
     :rank_item => {
       taxonomy.add("item", tags)
       _ = taxonomy.rank(["c0"], 1)
+    }
+    // There's a hit for each tag in the list, and the query is its last tag.
+    :rank_all => {
+      for at in 0..tags.size { taxonomy.add("i{at}", ["c0"]) }
+      _ = taxonomy.rank(tags.last_items(1), tags.size)
     }
   }
 }
