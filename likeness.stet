@@ -160,7 +160,7 @@ pub fn Taxonomy.similarity(self, a: Str, b: Str) -> F64 fails Problem {
   }
 
   (first, second) = (concept_named(@hierarchy, a), concept_named(@hierarchy, b))
-  pairing = @pairings([first], [second])[0]
+  pairing = @pairings([first], [second])[first]
   proof rarest_is_best(self, first, [second], pairing)
   in_bits(@score_of(pairing))
 }
@@ -182,7 +182,7 @@ pub fn Taxonomy.common_ancestor(self, a: Str, b: Str) -> Text? fails Problem {
   }
 
   (first, second) = (concept_named(@hierarchy, a), concept_named(@hierarchy, b))
-  pairing = try @pairings([first], [second])[0]
+  pairing = try @pairings([first], [second])[first]
   @name_of(pairing.ancestor)
 }
 
@@ -196,7 +196,9 @@ pub fn Taxonomy.compare(self, query: [Text], tags: [Text]) -> Comparison fails P
     @explains(tag_set(@hierarchy, query), tag_set(@hierarchy, tags), result)
   }
 
-  @explain(tag_set(@hierarchy, query), tag_set(@hierarchy, tags))
+  (asked, offered) = (tag_set(@hierarchy, query), tag_set(@hierarchy, tags))
+  pairings = @pairings(asked, offered)
+  @explain(asked, offered, asked.map(tag => pairings[tag]))
 }
 
 // Returns the `limit` items that best answer the query, best first. Those that tie are in the order

@@ -7,11 +7,15 @@ data Pairing { partner: Concept, ancestor: Concept }
 // Every category that some tags fall under, each with the first of those tags that's beneath it.
 type Partners = Map<Concept, Concept>
 
-fn Taxonomy.explain(self, query: [Concept], tags: [Concept]) -> Comparison {
-  proved require are_known(@hierarchy, query) and is_tag_set(@hierarchy, tags)
+// Some categories, each with its best pairing, or none if it has no partner.
+type Pairings = Map<Concept, Pairing?>
+
+// Scores and names each query tag's best pairing with the tags.
+fn Taxonomy.explain(self, query: [Concept], tags: [Concept], pairings: [Pairing?]) -> Comparison {
+  proved require are_known(@hierarchy, query) and pairings.size == query.size
+  proved require every at, tag in query { @is_best_pairing(tag, tags, pairings[at]) }
   claim @explains(query, tags, result)
 
-  pairings = @pairings(query, tags)
   var matches = List<Match>(), total = 0
   for done, tag in query {
     invariant matches.size == done
@@ -113,10 +117,9 @@ spec fn is_first_under(
 
 // Finds the best pairing of each query tag, or none if it shares no ancestor with any of the tags.
 // A category's best is its own or a parent's, so query tags share the work on their ancestors.
-fn Taxonomy.pairings(self, query: [Concept], tags: [Concept]) -> List<Pairing?> {
+fn Taxonomy.pairings(self, query: [Concept], tags: [Concept]) -> Pairings {
   proved require are_known(@hierarchy, query) and is_tag_set(@hierarchy, tags)
-  claim result.size == query.size
-  claim every at, tag in query { @is_best_pairing(tag, tags, result[at]) }
+  claim every tag in query { result.has(tag) and @is_best_pairing(tag, tags, result[tag]) }
 
   partners = partners_among(@hierarchy, tags)
   above = ancestors(@hierarchy, query)
@@ -134,16 +137,15 @@ fn Taxonomy.pairings(self, query: [Concept], tags: [Concept]) -> List<Pairing?> 
     best[concept] = pairing
   }
 
-  query.map(tag => best[tag])
+  best
 }
 
-// Of two ancestors that are equally rare, the deeper wins, since it has the lower number.
 fn Taxonomy.pair(
   self,
   concept: Concept,
   tags: [Concept],
   partners: Partners,
-  best: Map<Concept, Pairing?>,
+  best: Pairings,
 ) -> Pairing? {
   proved require 0 <= concept < @counts.size and are_partners(@hierarchy, tags, partners)
   proved require every parent in @hierarchy.parents[concept] {
@@ -155,7 +157,15 @@ fn Taxonomy.pair(
   var choices = @hierarchy.parents[concept].filter_map(parent => best[parent])
   if partners.get(concept) is some(partner) { choices.push(Pairing { partner, ancestor: concept }) }
 
-  choices.min_by(choice => (@counts[choice.ancestor], choice.ancestor))
+  @best_of(choices)
+}
+
+// The rarest ancestor wins. Ties go to the deeper ancestor and then the deeper partner, since those
+// have the lower numbers.
+fn Taxonomy.best_of(self, choices: [Pairing]) -> Pairing? {
+  proved require every choice in choices { 0 <= choice.ancestor < @counts.size }
+
+  choices.min_by(choice => (@counts[choice.ancestor], choice.ancestor, choice.partner))
 }
 
 fn Taxonomy.score_of(self, pairing: Pairing?) -> Score {

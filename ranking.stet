@@ -1,5 +1,5 @@
 // Finds the items that best answer a query. Each query tag takes one pass over the hierarchy and
-// one over the items' tags, and only the items that are chosen get an explanation.
+// one over the items' tags, and then one more walk to explain just the items that are chosen.
 
 part of likeness
 
@@ -13,6 +13,7 @@ fn Taxonomy.best_hits(self, query: [Concept], limit: Size) -> List<Hit> {
   claim @are_best_hits(query, limit, result)
 
   items = @best_items(query, limit)
+  by_tag = query.map(tag => @pairings_with_items(tag, items))
   var hits = List<Hit>()
   for done, item in items {
     invariant hits.size == done
@@ -20,11 +21,44 @@ fn Taxonomy.best_hits(self, query: [Concept], limit: Size) -> List<Hit> {
       @item_of(hits[at]) == items[at] and @is_explained(query, hits[at])
     }
 
-    Comparison { score, matches } = @explain(query, @item_tags[item])
+    pairings = by_tag.map(by_item => by_item[done])
+    Comparison { score, matches } = @explain(query, @item_tags[item], pairings)
     hits.push(Hit { item: @item_names.key_at(item), score, matches })
   }
 
   hits
+}
+
+// Finds a query tag's best pairing with each item. Two concepts share the same ancestors either way
+// round, so this asks for all of the items' tags at once, and they share one walk.
+fn Taxonomy.pairings_with_items(self, tag: Concept, items: [Int]) -> List<Pairing?> {
+  proved require 0 <= tag < @counts.size and every item in items { 0 <= item < @item_tags.size }
+  claim result.size == items.size
+  claim every at, item in items { @is_best_pairing(tag, @item_tags[item], result[at]) }
+
+  var their_tags = List<Concept>()
+  for done, item in items {
+    invariant are_known(@hierarchy, their_tags)
+    invariant every at in 0..done {
+      every own in @item_tags[items[at]] { their_tags.has(own) }
+    }
+
+    their_tags.extend(@item_tags[item])
+  }
+
+  turned = @pairings(their_tags, [tag])
+  items.map(item => @pair_with_item(tag, @item_tags[item], turned))
+}
+
+// `turned` has the pairing of each of the item's tags with the query tag.
+fn Taxonomy.pair_with_item(self, tag: Concept, tags: [Concept], turned: Pairings) -> Pairing? {
+  proved require every own in tags {
+    turned.has(own) and @is_best_pairing(own, [tag], turned[own])
+  }
+
+  claim @is_best_pairing(tag, tags, result)
+
+  @best_of(tags.filter_map(partner => Pairing { partner, ancestor: try turned[partner]?.ancestor }))
 }
 
 fn Taxonomy.best_items(self, query: [Concept], limit: Size) -> List<Int> {
