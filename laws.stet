@@ -36,11 +36,8 @@ pub proof fn scores_start_at_zero(taxonomy: Taxonomy, a: Text, b: Text) {
   }
 
   names = taxonomy.hierarchy.names
-  if names.position(a) is some(first) {
-    bits_keep_order(0, taxonomy.exact_worth(first))
-    if names.position(b) is some(second) {
-      bits_keep_order(0, taxonomy.best_score(first, [second]))
-    }
+  if names.position(a) is some(first) and names.position(b) is some(second) {
+    bits_keep_order(0, taxonomy.best_score(first, [second]))
   }
 }
 
@@ -124,7 +121,6 @@ pub proof fn nothing_beats_what_was_asked_for(
 
   if tag_set(hierarchy, query) returns asked and tag_set(hierarchy, tags) returns kept {
     prove asked.has(wanted)
-    prove every tag in asked { tag == wanted }
     prove asked == [wanted]
     prove taxonomy.mean_score(asked, kept) == taxonomy.best_score(wanted, kept)
     own_worth_is_best(taxonomy, wanted, kept)
@@ -147,6 +143,7 @@ proof fn own_worth_is_best(taxonomy: Taxonomy, tag: Concept, tags: [Concept]) {
       taxonomy.exact_worth(ancestor) <= taxonomy.exact_worth(tag)
     }
   } by {
+    // The prover can find this lemma by itself, but it's the reason that the step holds.
     ancestor_is_worth_no_more(taxonomy, tag, ancestor)
   }
 }

@@ -132,7 +132,6 @@ fn Taxonomy.pairings(self, query: [Concept], tags: [Concept]) -> Pairings {
     invariant every done in order[at..] { best.has(done) }
     invariant every done, pairing in best { @is_best_pairing(done, tags, pairing) }
 
-    prove every parent in @hierarchy.parents[concept] { order[at + 1..].has(parent) }
     pairing = @pair(concept, tags, partners, best)
     best[concept] = pairing
   }
