@@ -119,6 +119,7 @@ fn count_once(edit counts: List<ItemCount>, concepts: Set<Concept>) {
 }
 
 pub fn Taxonomy.item_count(self) -> Size {
+  claim terminates
   claim result == @item_names.size
 
   @item_tags.size
@@ -201,8 +202,8 @@ pub fn Taxonomy.compare(self, query: [Text], tags: [Text]) -> Comparison fails P
   @explain(asked, offered, asked.map(tag => pairings[tag]))
 }
 
-// Returns the `limit` items that best answer the query, best first. Those that tie are in the order
-// in which they were added. An item that shares no ancestor with any query tag is left out.
+// Returns the `limit` items that best answer the query, best first. Those with equal scores are in
+// the order in which they were added. An item that shares no ancestor with the query is left out.
 pub fn Taxonomy.rank(self, query: [Text], limit: Size) -> List<Hit> fails Problem {
   claim terminates
   claim succeeds == every name in query { @hierarchy.names.has(name) }

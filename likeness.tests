@@ -185,6 +185,9 @@ test "an ancestor that every item has is worth nothing, but still makes a hit" {
     == [Hit { item: "Lady", score: 0.0, matches: [matched("terrier", 0.0, "spaniel", "dog")] }]
 }
 
+// No claim says when a total overflows, and README.md promises room for 2^28 - 1 query tags.
+expect plus(((1 << 28) - 2) * max_score, max_score) == ((1 << 28) - 1) * max_score
+
 // By the formula the two would tie, since (1 + 1) * (20 + 1) == (2 + 1) * (13 + 1).
 test "rounding can part two items whose matches differ, and the order follows the scores shown" {
   names: List<Text> = ["a", "b", "c", "d"]
