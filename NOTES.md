@@ -13,7 +13,10 @@ SPEC.md leaves these open. Each says what the package does today.
   tag", but also says that adding an implied tag changes nothing, and the second rule wins.
 - **Do two items tie if the formula gives them the same score from different counts?** Not always.
   Each match is rounded first, so counts of 1 and 20 score a billionth of a bit less than 2 and 13.
-  The ranking follows the scores that it shows, and only equal ones keep the order of adding.
+  About one such pair in six is parted, for two tags with counts under 100. With counts in the tens
+  of thousands, rounding can also swap two items that the formula puts a billionth of a bit apart.
+  The ranking follows the scores that it shows, and only equal ones keep the order of adding. The
+  alternative is to compare exact products of counts, which takes numbers of any size.
 
 ## Rules that must always hold
 1. An item counts once toward a category, however many of its tags or routes lead there.
@@ -25,9 +28,13 @@ SPEC.md leaves these open. Each says what the package does today.
 6. No item is ranked below, or left out in favor of, one that scores less.
 7. An item that's refused changes nothing.
 8. A refusal names a real culprit.
+9. A call doesn't walk the same ancestors again for each of an item's tags, each repeat or each hit.
+   Only `rank` may do so for each query tag.
 
 ## Other rules
 - Names are compared exactly, so "Dog" and "dog" are different categories.
+- Names are ordered by their bytes, so "Zebra" comes before "ant".
+- If an item has both a name that's in use and an unknown tag, the refusal names the tag.
 - A parent that's listed twice is one link.
 - An item may have no tags. It counts toward the number of items, and is never a hit.
 - An item that only shares an ancestor that every item has is still a hit, with a score of 0.

@@ -67,11 +67,17 @@ Bad input fails with a `Problem` that names the culprit: `:cycle`, `:duplicate_c
 - **A set of tags** scores the mean of each query tag's best match. Tags that a more specific one
   implies are dropped first, on both sides. For a score that runs both ways, average `compare(a, b)`
   and `compare(b, a)`.
-- **A ranking** leaves out items that share no ancestor with the query. Items that tie stay in the
-  order in which they were added.
+- **A ranking** leaves out items that share no ancestor with the query. Items with equal scores
+  stay in the order in which they were added. Scores are rounded to about a billionth of a bit, so
+  two items that the formula would tie, or all but tie, can come in either order.
 
-With 50,000 categories and a million items of five tags, adding an item took about 17 µs, and the
-best ten for five tags took 0.15 s. Each further hit took about 40 µs, and the whole run took 240 MB
+## What it costs
+`add` and `compare` take time in proportion to their tags and the categories and links above them.
+`rank` passes over the whole hierarchy and every item once for each query tag, so a query with
+thousands of tags is slow.
+
+With 50,000 categories and a million items of five tags, adding an item took about 8 µs, and the
+best ten for five tags took 0.09 s. Each further hit took about 4 µs, and the whole run took 240 MB
 (test/scale.stet).
 
 ## What's proved
@@ -92,7 +98,7 @@ These hold for every call that doesn't panic, and the last section says when one
 - `information` returns the worth of a category's count, by the same whole-number logarithm as
   every other score. A rarer category is never worth less, and none is worth less than 0.
 - No concept is more similar to another than to itself, and two concepts score the same either way
-  round.
+  round. They never score less than 0, and score just 0 if they share no ancestor.
 - When `compare` is asked for one tag, anything at or beneath that tag scores its `information`, and
   nothing scores more.
 
@@ -110,17 +116,24 @@ These hold for every call that doesn't panic, and the last section says when one
 - That the whole-number logarithm, once it's turned into a float, matches the formula to eight
   decimal places, and that one more item always lowers a category's worth. Both are tried on every
   count in a catalog of a hundred million items (test/logarithm.stet).
-- That an item beneath a query tag scores strictly more than one that's only related to it.
+- That in a search for one tag, an item beneath it scores strictly more than one that's only related
+  to it.
+- That time and memory grow as "What it costs" says, in six shapes of hierarchy
+  (tests/growth.tests). `rank` is only tried there with one or two query tags.
 - That the graph library's search doesn't panic or report a false cycle. It's tried on every graph
   of four categories, on generated ones, and on one of 100,000 levels.
-- That the order in which the categories are given makes no difference.
+- That the order in which the categories are given makes no difference to any answer. If they're
+  refused, it can change which fault is named.
+- That a query of fewer than 2^28 tags can't overflow its total.
 - The wording of a `Problem`.
 
 tests/model.tests also compares counts, scores, matches and rankings with a slow, plain model.
 
 ## What's checked at run time
-It's proved that every call ends, and that no index or sum in the package's own code goes out of
-range. It panics on purpose:
+It's proved that every call in the table ends, and that no index or sum in the package's own code
+goes out of range. It panics on purpose:
 - if the graph library reports a cycle that isn't there, which is checked each time it reports one
 - beyond 2^30 categories or links, or 2^32 - 1 items
 - if a query's total score overflows, which takes at least 2^28 tags.
+
+`rank`'s limit is a `Size`, so a negative one panics in the caller's code.
