@@ -1,37 +1,34 @@
 # Notes
 
 ## Open questions
-SPEC.md leaves these open. Each says what the package does today.
-
-- **What is a category worth when no item is beneath it?** The usual measure, log(items / count), is
-  infinite there, and a search for terrier has to work before anything is tagged terrier. So both
-  numbers get one more: log2((items + 1) / (count + 1)). On a small catalog, scores are therefore
-  lower than those of tools that use the plain measure.
-- **How do the scores of several tags combine?** As the mean of each query tag's best match. It runs
-  one way, from the query to the item, so an item's other tags cost it nothing.
-- **Does an implied query tag get a row in the explanation?** No. SPEC.md asks for a partner "for each
-  tag", but also says that adding an implied tag changes nothing, and the second rule wins.
-- **Do two items tie if the formula gives them the same score from different counts?** Not always.
-  Each match is rounded first, so counts of 1 and 20 score a billionth of a bit less than 2 and 13.
-  About one such pair in six is parted, for two tags with counts under 100. With counts in the tens
-  of thousands, rounding can also swap two items that the formula puts a billionth of a bit apart.
-  The ranking follows the scores that it shows, and only equal ones keep the order of adding. The
-  alternative is to compare exact products of counts, which takes numbers of any size.
+None.
 
 ## Rules that must always hold
 1. An item counts once toward a category, however many of its tags or routes lead there.
 2. No concept is more similar to another than to itself.
-3. Adding a tag that a more specific one already implies changes nothing, on an item or in a query.
+3. Adding a tag that a more specific one already implies changes nothing, on an item, in a query or
+   on either side of a resemblance.
 4. A circular hierarchy is refused, and a sound one is accepted.
 5. The ancestor shown for a tag is really shared with its partner, and no tag of the item shares a
    rarer one.
-6. No item is ranked below, or left out in favor of, one that scores less.
+6. No item is ranked below, or left out in favor of, one that scores less, by the score that the
+   ranking returns. The one exception is the item that `items_like` was asked about.
 7. An item that's refused changes nothing.
 8. A refusal names a real culprit.
 9. A call doesn't walk the same ancestors again for each of an item's tags, each repeat or each hit.
-   Only `rank` may do so for each query tag.
+   Only a ranking may do so for each query tag, so a query of thousands of tags may be slow. In
+   `items_like`, the query is the tags of the item that was asked about.
+10. A resemblance is from 0 to 1, and exactly the same either way round.
+11. No set resembles another more than itself, and a set that's worth anything resembles itself by
+    exactly 1.
 
 ## Other rules
+- A category's worth keeps its two added 1s, so it's finite when no item is beneath the category.
+- `compare` and `rank` run one way, from the query to the item, so an item's other tags cost it
+  nothing.
+- An implied tag gets no row in an explanation.
+- In every ranking, rounding may part or swap items that tie or all but tie, as long as README.md
+  gives the limit and the order follows the scores that are returned.
 - Names are compared exactly, so "Dog" and "dog" are different categories.
 - Names are ordered by their bytes, so "Zebra" comes before "ant".
 - If an item has both a name that's in use and an unknown tag, the refusal names the tag.
@@ -43,3 +40,8 @@ SPEC.md leaves these open. Each says what the package does today.
   the same way among the tags beneath that ancestor, and matches are listed in the same order. Depth
   is the longest path to a root.
 - An empty query scores 0 and has no hits.
+- A set whose tags are worth nothing has a coverage of 0, so it resembles even itself by 0.
+- A least is checked after the tags or the item, and a limit of 0 excuses none of them. A least of
+  -0.0 is 0.
+- On README.md's million items, the best ten by resemblance take at most three times as long as
+  `rank`'s best ten.
