@@ -1,13 +1,14 @@
 // Scores concepts and tag sets by their most informative shared ancestors, in a hierarchy where a
 // category may have several parents. The fewer items there are beneath a shared ancestor, the more
-// it counts. Every score is in bits.
+// it counts. Every score is in bits, apart from a resemblance and a coverage, which run from 0
+// to 1.
 
 pub module
 
 // A claim says nothing of a call that panics, so each index and sum has to be proved safe.
 must only panic explicitly
 
-part matching, ranking, laws
+part matching, ranking, resemblance, laws
 
 import ./ancestry {
   add_ancestors, adds_nothing, ancestors, are_known, blames_first_unknown, concept_named,
@@ -39,6 +40,13 @@ pub data Match { tag: Text, score: F64, via: Connection? }
 
 // The tag that's most like a query tag, and the ancestor that the two share.
 pub data Connection { partner: Text, ancestor: Text }
+
+// How alike two sets of tags are, both ways. The score is the mean of the two sides' coverages.
+pub data Resemblance { score: F64, first: Side, second: Side }
+
+// The matches are those that `compare` gives with this side as the query. The coverage is the total
+// of their scores over the total worth of their tags, or 0 if the tags are worth nothing.
+pub data Side { coverage: F64, matches: List<Match> }
 
 // A hierarchy of categories, and the items that are tagged with them.
 pub type Taxonomy {
@@ -211,4 +219,22 @@ pub fn Taxonomy.rank(self, query: [Text], limit: Size) -> List<Hit> fails Proble
   claim if succeeds { @are_best_hits(tag_set(@hierarchy, query), limit, result) }
 
   @best_hits(tag_set(@hierarchy, query), limit)
+}
+
+// Compares two sets of tags both ways, so a tag on either side that finds no good partner lowers
+// the score.
+pub fn Taxonomy.resemblance(self, first: [Text], second: [Text]) -> Resemblance fails Problem {
+  claim terminates
+  claim succeeds == every name in first + second { @hierarchy.names.has(name) }
+  claim if fails refusal { blames_first_unknown(@hierarchy, first + second, refusal) }
+  claim if succeeds {
+    @is_resemblance(tag_set(@hierarchy, first), tag_set(@hierarchy, second), result)
+  }
+
+  (ours, theirs) = (tag_set(@hierarchy, first), tag_set(@hierarchy, second))
+  (there, back) = (@pairings(ours, theirs), @pairings(theirs, ours))
+  both_ways(
+    @side(ours, theirs, ours.map(tag => there[tag])),
+    @side(theirs, ours, theirs.map(tag => back[tag])),
+  )
 }

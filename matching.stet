@@ -16,6 +16,22 @@ fn Taxonomy.explain(self, query: [Concept], tags: [Concept], pairings: [Pairing?
   proved require every at, tag in query { @is_best_pairing(tag, tags, pairings[at]) }
   claim @explains(query, tags, result)
 
+  (matches, total) = @matches_and_total(query, tags, pairings)
+  Comparison { score: in_bits(mean(total, query.size)), matches }
+}
+
+fn Taxonomy.matches_and_total(
+  self,
+  query: [Concept],
+  tags: [Concept],
+  pairings: [Pairing?],
+) -> (List<Match>, Int) {
+  proved require are_known(@hierarchy, query) and pairings.size == query.size
+  proved require every at, tag in query { @is_best_pairing(tag, tags, pairings[at]) }
+  claim result.0.size == query.size
+  claim every at, tag in query { @is_best_match(tag, tags, result.0[at]) }
+  claim result.1 == @total_score(query, tags) and 0 <= result.1 <= query.size * max_score
+
   var matches = List<Match>(), total = 0
   for done, tag in query {
     invariant matches.size == done
@@ -29,11 +45,11 @@ fn Taxonomy.explain(self, query: [Concept], tags: [Concept], pairings: [Pairing?
     matches.push(@match_of(tag, pairing))
   }
 
-  Comparison { score: in_bits(mean(total, query.size)), matches }
+  (matches, total)
 }
 
 fn plus(total: Int, score: Int) -> Int {
-  total.checked_add(score) else panic("a query has fewer than 2^28 tags")
+  total.checked_add(score) else panic("a set has fewer than 2^28 tags")
 }
 
 fn mean(total: Int, tag_count: Size) -> Score {

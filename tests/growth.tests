@@ -15,7 +15,17 @@ const cpu_each = 4us
 
 type Shape = chain | comb | ladder | star | funnel | tangle
 type Tags = top_down | bottom_up | leaves | most_parents_repeated | drawn
-type Call = add | compare_query | compare_tags | compare_both | rank_query | rank_item | rank_all
+
+type Call =
+  | add
+  | compare_query
+  | compare_tags
+  | compare_both
+  | rank_query
+  | rank_item
+  | rank_all
+  | resemble_one
+  | resemble_both
 
 // A category's parents all have lower numbers than it does.
 fn Shape.parents(self, at: Int, edit rng: random.Rng) -> List<Int> {
@@ -72,6 +82,8 @@ fn Call.make(self, take taxonomy: Taxonomy, tags: [Text]) {
       for at in 0..tags.size { taxonomy.add("i{at}", ["c0"]) }
       _ = taxonomy.rank(tags.last_items(1), tags.size)
     }
+    :resemble_one => _ = taxonomy.resemblance(tags, ["c0"])
+    :resemble_both => _ = taxonomy.resemblance(tags, tags)
   }
 }
 

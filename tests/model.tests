@@ -1,7 +1,7 @@
 // Compares the package with a slow model that was written from SPEC.md and NOTES.md. It works on
 // names and floats, and sees only what a user of the package would.
 
-import likeness { Category, Comparison, Connection, Taxonomy }
+import likeness { Category, Comparison, Connection, Resemblance, Taxonomy }
 import random
 
 data Item { name: Text, tags: List<Text> }
@@ -93,6 +93,20 @@ fn World.score(self, tags: [Text]) -> F64 {
   mean
 }
 
+fn World.coverage(self, tags: [Text], others: [Text]) -> F64 {
+  var total = 0.0, worth = 0.0
+  for tag in @specific(tags) {
+    total += @best(tag, others) else 0.0
+    worth += @information(tag)
+  }
+
+  if worth == 0.0 { 0.0 } else { total / worth }
+}
+
+fn World.resemblance(self, first: [Text], second: [Text]) -> F64 {
+  (@coverage(first, second) + @coverage(second, first)) / 2.0
+}
+
 fn is_near(a: F64, b: F64) -> Bool { (a - b).abs() < 1e-8 }
 
 fn World.expect_explained(self, tags: [Text], comparison: Comparison) {
@@ -173,6 +187,33 @@ test "a ranking agrees with the model" (seed: u32) {
   }
 }
 
+test "a resemblance agrees with the model, and its matches with `compare`" (seed: u32) {
+  world = world_from(seed)
+  taxonomy = world.taxonomy()
+  for item in world.items {
+    Resemblance { score, first, second } = taxonomy.resemblance(world.query, item.tags)
+    expect is_near(score, world.resemblance(world.query, item.tags))
+    expect is_near(first.coverage, world.coverage(world.query, item.tags))
+    expect is_near(second.coverage, world.coverage(item.tags, world.query))
+    expect first.matches == taxonomy.compare(world.query, item.tags).matches
+    expect second.matches == taxonomy.compare(item.tags, world.query).matches
+  }
+}
+
+test "a resemblance is the same either way round, and highest for a set itself" (seed: u32) {
+  world = world_from(seed)
+  taxonomy = world.taxonomy()
+  own = taxonomy.resemblance(world.query, world.query).score
+  expect own == if world.query.any(tag => world.information(tag) > 0.0) { 1.0 } else { 0.0 }
+
+  for item in world.items {
+    Resemblance { score, first, second } = taxonomy.resemblance(world.query, item.tags)
+    expect 0.0 <= score <= own
+    expect taxonomy.resemblance(item.tags, world.query)
+      == Resemblance { score, first: second, second: first }
+  }
+}
+
 test "an item that is what was asked for outscores every item that's only like it" (seed: u32) {
   world = world_from(seed)
   taxonomy = world.taxonomy()
@@ -207,6 +248,12 @@ test "spelling out every implied tag changes nothing" (seed: u32) {
   for edit item in padded.items { item.tags = world.padded(item.tags) }
   expect padded.taxonomy().rank(world.padded(world.query), 10)
     == world.taxonomy().rank(world.query, 10)
+
+  taxonomy = world.taxonomy()
+  for item in world.items {
+    expect taxonomy.resemblance(world.padded(world.query), world.padded(item.tags))
+      == taxonomy.resemblance(world.query, item.tags)
+  }
 }
 
 test "one more link is refused just if it closes a cycle, which is then named" (seed: u32) {

@@ -1,0 +1,62 @@
+// Scores two sets of tags both ways, by how much of each one's worth the other accounts for.
+
+part of likeness
+
+// Scores and names each tag's best pairing with the other side's tags.
+fn Taxonomy.side(self, tags: [Concept], others: [Concept], pairings: [Pairing?]) -> Side {
+  proved require are_known(@hierarchy, tags) and pairings.size == tags.size
+  proved require every at, tag in tags { @is_best_pairing(tag, others, pairings[at]) }
+  claim @is_side(tags, others, result)
+
+  (matches, total) = @matches_and_total(tags, others, pairings)
+  var worth = 0
+  for done, tag in tags {
+    invariant worth == @total_worth(tags[..done])
+
+    worth = plus(worth, @worth(tag))
+  }
+
+  Side { coverage: coverage(total, worth), matches }
+}
+
+fn coverage(total: Int, worth: Int) -> F64 {
+  if worth == 0 { 0.0 } else { F64(total) / F64(worth) }
+}
+
+fn midway(a: F64, b: F64) -> F64 { (a + b) / 2.0 }
+
+fn both_ways(take first: Side, take second: Side) -> Resemblance {
+  Resemblance { score: midway(first.coverage, second.coverage), first, second }
+}
+
+// The rest of this file is for the claims above, and is never built.
+
+spec fn Taxonomy.is_resemblance(
+  self,
+  first: [Concept],
+  second: [Concept],
+  shown: Resemblance,
+) -> Bool {
+  identical(shown.score, @exact_resemblance(first, second))
+    and @is_side(first, second, shown.first)
+    and @is_side(second, first, shown.second)
+}
+
+spec fn Taxonomy.is_side(self, tags: [Concept], others: [Concept], shown: Side) -> Bool {
+  identical(shown.coverage, @exact_coverage(tags, others))
+    and shown.matches.size == tags.size
+    and every at, tag in tags { @is_best_match(tag, others, shown.matches[at]) }
+}
+
+spec fn Taxonomy.exact_resemblance(self, first: [Concept], second: [Concept]) -> F64 {
+  (@exact_coverage(first, second) + @exact_coverage(second, first)) / 2.0
+}
+
+spec fn Taxonomy.exact_coverage(self, tags: [Concept], others: [Concept]) -> F64 {
+  worth = @total_worth(tags)
+  if worth == 0 { 0.0 } else { F64(@total_score(tags, others)) / F64(worth) }
+}
+
+spec fn Taxonomy.total_worth(self, tags: [Concept]) -> Int {
+  tags.sum(tag => if 0 <= tag < @counts.size { @exact_worth(tag) } else { 0 })
+}
