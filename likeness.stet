@@ -8,7 +8,7 @@ pub module
 // A claim says nothing of a call that panics, so each index and sum has to be proved safe.
 must only panic explicitly
 
-part matching, ranking, resemblance, laws
+part matching, ranking, resemblance, lookalikes, laws
 
 import ./ancestry {
   add_ancestors, adds_nothing, ancestors, are_known, blames_first_unknown, concept_named,
@@ -47,6 +47,9 @@ pub data Resemblance { score: F64, first: Side, second: Side }
 // The matches are those that `compare` gives with this side as the query. The coverage is the total
 // of their scores over the total worth of their tags, or 0 if the tags are worth nothing.
 pub data Side { coverage: F64, matches: List<Match> }
+
+// An item that resembles a query, with what `resemblance` gives for the query and then its tags.
+pub data Lookalike { item: Text, resemblance: Resemblance }
 
 // A hierarchy of categories, and the items that are tagged with them.
 pub type Taxonomy {
@@ -237,4 +240,30 @@ pub fn Taxonomy.resemblance(self, first: [Text], second: [Text]) -> Resemblance 
     @side(ours, theirs, ours.map(tag => there[tag])),
     @side(theirs, ours, theirs.map(tag => back[tag])),
   )
+}
+
+// Returns the `limit` items that most resemble the query, best first. Those with equal resemblances
+// are in the order in which they were added. An item is left out if it shares no ancestor with the
+// query, or if its resemblance is below `least`, which has to be from 0 to 1.
+pub fn Taxonomy.rank_by_resemblance(self, query: [Text], limit: Size, least: F64) -> List<Lookalike>
+    fails Problem {
+  spec is_known = every name in query { @hierarchy.names.has(name) }
+
+  claim terminates
+  claim succeeds == (is_known and 0.0 <= least <= 1.0)
+  claim if fails refusal {
+    if is_known {
+      blames_least(least, refusal)
+    } else {
+      blames_first_unknown(@hierarchy, query, refusal)
+    }
+  }
+
+  claim if succeeds {
+    @are_lookalikes(tag_set(@hierarchy, query), limit, least, result)
+  }
+
+  asked = tag_set(@hierarchy, query)
+  check_least(least)
+  @lookalikes(asked, limit, least)
 }

@@ -41,6 +41,13 @@ fn large_catalog() {
   many = timed("the best 100,000", () => taxonomy.rank(query, 100_000))
   check(many[..10] == best, "a longer ranking's start")
 
+  closest =
+    timed("the ten that most resemble them", () => taxonomy.rank_by_resemblance(query, 10, 0.0))
+  check(closest.size == 10 and closest[0].item == "exact", "the closest item")
+  check(closest[0].resemblance.score == 1.0, "a perfect match")
+  more = timed("the closest 100,000", () => taxonomy.rank_by_resemblance(query, 100_000, 0.0))
+  check(more[..10] == closest, "a longer ranking by resemblance's start")
+
   all = categories.map(category => category.name)
   comparison = timed("every category against every category", () => taxonomy.compare(all, all))
   check(comparison.matches.all(each => each.via?.partner == each.tag), "a set against itself")

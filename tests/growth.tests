@@ -26,6 +26,9 @@ type Call =
   | rank_all
   | resemble_one
   | resemble_both
+  | closest_query
+  | closest_item
+  | closest_all
 
 // A category's parents all have lower numbers than it does.
 fn Shape.parents(self, at: Int, edit rng: random.Rng) -> List<Int> {
@@ -84,6 +87,19 @@ fn Call.make(self, take taxonomy: Taxonomy, tags: [Text]) {
     }
     :resemble_one => _ = taxonomy.resemblance(tags, ["c0"])
     :resemble_both => _ = taxonomy.resemblance(tags, tags)
+    :closest_query => {
+      if taxonomy.compare(tags, []).matches.size <= 2 {
+        _ = taxonomy.rank_by_resemblance(tags, 1, 0.0)
+      }
+    }
+    :closest_item => {
+      taxonomy.add("item", tags)
+      _ = taxonomy.rank_by_resemblance(["c0"], 1, 0.0)
+    }
+    :closest_all => {
+      for at in 0..tags.size { taxonomy.add("i{at}", ["c0"]) }
+      _ = taxonomy.rank_by_resemblance(tags.last_items(1), tags.size, 0.0)
+    }
   }
 }
 

@@ -1,7 +1,7 @@
 // Compares the package with a slow model that was written from SPEC.md and NOTES.md. It works on
 // names and floats, and sees only what a user of the package would.
 
-import likeness { Category, Comparison, Connection, Resemblance, Taxonomy }
+import likeness { Category, Comparison, Connection, Lookalike, Resemblance, Taxonomy }
 import random
 
 data Item { name: Text, tags: List<Text> }
@@ -214,6 +214,32 @@ test "a resemblance is the same either way round, and highest for a set itself" 
   }
 }
 
+// The tests above check `resemblance`, so this ranks by the very numbers that it returns.
+fn World.lookalikes(self, query: [Text]) -> List<Lookalike> {
+  taxonomy = @taxonomy()
+  @items
+    .filter(item => query.any(tag => @best(tag, item.tags) is not none))
+    .map(item => Lookalike { item: item.name, resemblance: taxonomy.resemblance(query, item.tags) })
+    .sorted_by(hit => -hit.resemblance.score)
+}
+
+// Each resemblance in a ranking is worth trying as the least.
+fn leasts_for(hits: [Lookalike]) -> List<F64> {
+  hits.map(hit => hit.resemblance.score) + [0.0, 1.0]
+}
+
+test "a ranking by resemblance agrees with the model" (seed: u32) {
+  world = world_from(seed)
+  taxonomy = world.taxonomy()
+  all = world.lookalikes(world.query)
+  for least in leasts_for(all) {
+    kept = all.filter(hit => hit.resemblance.score >= least)
+    for limit in 0..=kept.size + 1 {
+      expect taxonomy.rank_by_resemblance(world.query, limit, least) == kept.first_items(limit)
+    }
+  }
+}
+
 test "an item that is what was asked for outscores every item that's only like it" (seed: u32) {
   world = world_from(seed)
   taxonomy = world.taxonomy()
@@ -250,6 +276,9 @@ test "spelling out every implied tag changes nothing" (seed: u32) {
     == world.taxonomy().rank(world.query, 10)
 
   taxonomy = world.taxonomy()
+  expect padded.taxonomy().rank_by_resemblance(world.padded(world.query), 10, 0.0)
+    == taxonomy.rank_by_resemblance(world.query, 10, 0.0)
+
   for item in world.items {
     expect taxonomy.resemblance(world.padded(world.query), world.padded(item.tags))
       == taxonomy.resemblance(world.query, item.tags)

@@ -1,6 +1,6 @@
 // Worked examples of resemblance, with their numbers to four places.
 
-import likeness { Category, Match, Resemblance, Taxonomy }
+import likeness { Category, Lookalike, Match, Resemblance, Taxonomy }
 
 fn no_items() -> Taxonomy {
   Taxonomy.new([
@@ -61,3 +61,49 @@ test "a side with no tags has a coverage of 0" {
 expect no_items().resemblance(["dog"], ["dog"]).score == 0.0
 expect catalog().resemblance(["dog", "cat"], ["fox"]) fails :unknown_tag("cat")
 expect catalog().resemblance(["dog"], ["fox"]) fails :unknown_tag("fox")
+
+fn listed(hits: [Lookalike]) -> List<Text> {
+  hits.map(hit => "{hit.item} {hit.resemblance.score.to_fixed(4)}")
+}
+
+fn for_spaniel(limit: Size, least: F64) -> List<Text> {
+  catalog().rank_by_resemblance(["spaniel"], limit, least).map(hit => hit.item)
+}
+
+test "an item's other tags cost it nothing in `rank`, but lower its resemblance" {
+  expect catalog().rank(["spaniel"], 2).map(hit => "{hit.item} {hit.score.to_fixed(4)}")
+    == ["Zoo 1.4150", "Lady 1.4150"]
+
+  hits = catalog().rank_by_resemblance(["spaniel"], 10, 0.0)
+  expect listed(hits) == ["Lady 1.0000", "Zoo 0.8264", "Rex 0.6033", "Moby 0.4792", "Cleo 0.4792"]
+  expect hits[0].resemblance.score == 1.0
+
+  zoo = hits[1].resemblance
+  expect zoo.first.coverage == 1.0 and zoo.second.coverage.to_fixed(4) == "0.6528"
+  expect rows(zoo.second.matches) == [
+    "spaniel: spaniel by spaniel 1.4150",
+    "goldfish: spaniel by pet 0.6781",
+    "whale: spaniel by mammal 0.6781",
+  ]
+}
+
+expect for_spaniel(1, 0.0) == ["Lady"]
+expect for_spaniel(0, 0.0) == []
+expect for_spaniel(10, 0.6) == ["Lady", "Zoo", "Rex"]
+expect for_spaniel(10, 1.0) == ["Lady"]
+expect for_spaniel(10, -0.0) == for_spaniel(10, 0.0)
+expect catalog().rank_by_resemblance([], 10, 0.0) == []
+
+test "an item that's exactly at the least stays" {
+  rex = catalog().rank_by_resemblance(["spaniel"], 10, 0.0)[2].resemblance.score
+  expect for_spaniel(10, rex) == ["Lady", "Zoo", "Rex"]
+  expect for_spaniel(10, rex.nextafter(1.0)) == ["Lady", "Zoo"]
+}
+
+test "a least that isn't from 0 to 1 is refused, and is checked last" {
+  (limit, least) = (each(0, 10), each(-0.1, 1.5, F64.nan(), F64.infinity()))
+  expect catalog().rank_by_resemblance(["spaniel"], limit, least) fails :bad_least(named)
+    and named.bits() == least.bits()
+
+  expect catalog().rank_by_resemblance(["dog", "cat"], limit, least) fails :unknown_tag("cat")
+}
