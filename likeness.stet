@@ -260,10 +260,34 @@ pub fn Taxonomy.rank_by_resemblance(self, query: [Text], limit: Size, least: F64
   }
 
   claim if succeeds {
-    @are_lookalikes(tag_set(@hierarchy, query), limit, least, result)
+    @are_lookalikes(Search { query: tag_set(@hierarchy, query), limit, least }, result)
   }
 
   asked = tag_set(@hierarchy, query)
   check_least(least)
-  @lookalikes(asked, limit, least)
+  @lookalikes(Search { query: asked, limit, least })
+}
+
+// Ranks as `rank_by_resemblance` does, with this item's tags as the query. The item itself is left
+// out, and takes up none of the limit. It fails if there's no such item.
+pub fn Taxonomy.items_like(self, item: Str, limit: Size, least: F64) -> List<Lookalike>
+    fails Problem {
+  claim terminates
+  claim succeeds == (@item_names.has(item) and 0.0 <= least <= 1.0)
+  claim if fails refusal {
+    if @item_names.has(item) {
+      blames_least(least, refusal)
+    } else {
+      refusal is :unknown_item(name) and name == item
+    }
+  }
+
+  claim if succeeds {
+    @item_names.position(item) is some(own)
+      and @are_lookalikes(Search { query: @item_tags[own], limit, least, skipped: own }, result)
+  }
+
+  own = @item_names.position(item) else fail :unknown_item(item)
+  check_least(least)
+  @lookalikes(Search { query: @item_tags[own], limit, least, skipped: own })
 }

@@ -3,6 +3,9 @@
 
 part of likeness
 
+// What a ranking is asked for. An item that's `skipped` is never a hit.
+data Search { query: List<Concept>, limit: Size, least: F64, skipped: Int? = none }
+
 data Contender { item: Int, score: F64 }
 
 fn check_least(least: F64) fails Problem {
@@ -10,12 +13,13 @@ fn check_least(least: F64) fails Problem {
   if not (0.0 <= least <= 1.0) { fail :bad_least(least) }
 }
 
-fn Taxonomy.lookalikes(self, query: [Concept], limit: Size, least: F64) -> List<Lookalike> {
-  proved require is_tag_set(@hierarchy, query)
-  claim @are_lookalikes(query, limit, least, result)
+fn Taxonomy.lookalikes(self, search: Search) -> List<Lookalike> {
+  proved require is_tag_set(@hierarchy, search.query)
+  claim @are_lookalikes(search, result)
 
+  query = search.query
   back = @pairings(List.filled_by(@counts.size, concept => concept), query)
-  items = @closest_items(query, back, limit, least)
+  items = @closest_items(search, back)
   by_tag = query.map(tag => @pairings_with_items(tag, items))
   var hits = List<Lookalike>()
   for done, item in items {
@@ -37,41 +41,35 @@ fn Taxonomy.lookalikes(self, query: [Concept], limit: Size, least: F64) -> List<
 }
 
 // `back` has every category's best pairing with the query.
-fn Taxonomy.closest_items(
-  self,
-  query: [Concept],
-  back: Pairings,
-  limit: Size,
-  least: F64,
-) -> List<Int> {
-  proved require are_known(@hierarchy, query) and @pairs_everything(query, back)
-  claim @are_closest_items(query, limit, least, result)
+fn Taxonomy.closest_items(self, search: Search, back: Pairings) -> List<Int> {
+  proved require are_known(@hierarchy, search.query) and @pairs_everything(search.query, back)
+  claim @are_closest_items(search, result)
 
-  var contenders = @contenders(query, back, least)
+  var contenders = @contenders(search, back)
 
   // Floats from 0 up are in the same order as their bits, which sort faster.
   contenders.sort_by_int(contender => -Int(contender.score.bits()))
-  contenders.first_items(limit).map(contender => contender.item)
+  contenders.first_items(search.limit).map(contender => contender.item)
 }
 
 // Returns the items that may be hits, in the order in which they were added.
-fn Taxonomy.contenders(self, query: [Concept], back: Pairings, least: F64) -> List<Contender> {
-  proved require are_known(@hierarchy, query) and @pairs_everything(query, back)
+fn Taxonomy.contenders(self, search: Search, back: Pairings) -> List<Contender> {
+  proved require are_known(@hierarchy, search.query) and @pairs_everything(search.query, back)
 
   worths = List.filled_by(@counts.size, concept => @worth(concept))
   scores: List<Score> = List.filled_by(@counts.size, concept => {
     if back[concept] is some(found) { worths[found.ancestor] } else { 0 }
   })
 
-  query_worth = total_of(worths, query)
+  query_worth = total_of(worths, search.query)
   var contenders = List<Contender>()
-  for item, total in @totals(query) {
-    if total == unrelated { continue }
+  for item, total in @totals(search.query) {
+    if total == unrelated or item == search.skipped { continue }
     tags = @item_tags[item]
     score =
       midway(coverage(total, query_worth), coverage(total_of(scores, tags), total_of(worths, tags)))
 
-    if score >= least { contenders.push(Contender { item, score }) }
+    if score >= search.least { contenders.push(Contender { item, score }) }
   }
 
   contenders
@@ -98,15 +96,9 @@ spec fn Taxonomy.pairs_everything(self, query: [Concept], back: Pairings) -> Boo
   }
 }
 
-spec fn Taxonomy.are_lookalikes(
-  self,
-  query: [Concept],
-  limit: Int,
-  least: F64,
-  hits: [Lookalike],
-) -> Bool {
-  @are_closest_items(query, limit, least, hits.map(hit => @item_named(hit.item)))
-    and every hit in hits { @is_measured(query, hit) }
+spec fn Taxonomy.are_lookalikes(self, search: Search, hits: [Lookalike]) -> Bool {
+  @are_closest_items(search, hits.map(hit => @item_named(hit.item)))
+    and every hit in hits { @is_measured(search.query, hit) }
 }
 
 spec fn Taxonomy.item_named(self, name: Text) -> Int { @item_names.position(name) else -1 }
@@ -117,27 +109,23 @@ spec fn Taxonomy.is_measured(self, query: [Concept], hit: Lookalike) -> Bool {
 }
 
 // The items are in order, and one that qualifies is only left out if `limit` others are closer.
-spec fn Taxonomy.are_closest_items(
-  self,
-  query: [Concept],
-  limit: Int,
-  least: F64,
-  items: [Int],
-) -> Bool {
-  items.size <= limit
-    and (every item in items { @qualifies(query, least, item) })
+spec fn Taxonomy.are_closest_items(self, search: Search, items: [Int]) -> Bool {
+  items.size <= search.limit
+    and (every item in items { @qualifies(search, item) })
     and (every j in 0..items.size {
-      every i in 0..j { @is_closer(query, items[i], items[j]) }
+      every i in 0..j { @is_closer(search.query, items[i], items[j]) }
     })
     and every other in 0..@item_tags.size {
-      if @qualifies(query, least, other) and not items.has(other) {
-        items.size == limit and every item in items { @is_closer(query, item, other) }
+      if @qualifies(search, other) and not items.has(other) {
+        items.size == search.limit and every item in items { @is_closer(search.query, item, other) }
       }
     }
 }
 
-spec fn Taxonomy.qualifies(self, query: [Concept], least: F64, item: Int) -> Bool {
-  @is_related(query, item) and @item_resemblance(query, item) >= least
+spec fn Taxonomy.qualifies(self, search: Search, item: Int) -> Bool {
+  item != search.skipped
+    and @is_related(search.query, item)
+    and @item_resemblance(search.query, item) >= search.least
 }
 
 spec fn Taxonomy.is_closer(self, query: [Concept], item: Int, other: Int) -> Bool {

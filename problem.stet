@@ -7,6 +7,7 @@ pub type Problem =
   | cycle(List<Text>)
   | unknown_tag(Text)
   | duplicate_item(Text)
+  | unknown_item(Text)
   // The least resemblance that a ranking was asked for isn't a number from 0 to 1.
   | bad_least(F64)
 
@@ -18,6 +19,7 @@ pub Problem is Shown {
       :cycle(names) => "the hierarchy is circular: {(names + names.first_items(1)).join(" -> ")}"
       :unknown_tag(name) => "the tag \"{name}\" isn't a category"
       :duplicate_item(name) => "the item \"{name}\" has already been added"
+      :unknown_item(name) => "the item \"{name}\" hasn't been added"
       :bad_least(least) => "the least resemblance, {least}, isn't a number from 0 to 1"
     }
   }

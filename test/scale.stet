@@ -48,9 +48,14 @@ fn large_catalog() {
   more = timed("the closest 100,000", () => taxonomy.rank_by_resemblance(query, 100_000, 0.0))
   check(more[..10] == closest, "a longer ranking by resemblance's start")
 
+  like = timed("the ten most like an item", () => taxonomy.items_like("exact", 10, 0.0))
+  check(like == more[1..11], "the items like an item")
+
   all = categories.map(category => category.name)
   comparison = timed("every category against every category", () => taxonomy.compare(all, all))
   check(comparison.matches.all(each => each.via?.partner == each.tag), "a set against itself")
+  resemblance = timed("the same, both ways", () => taxonomy.resemblance(all, all))
+  check(resemblance.score == 1.0, "a set's resemblance to itself")
 }
 
 // Each of a level's two categories has both of the level above as parents, so the number of routes
@@ -70,6 +75,8 @@ fn deep_ladder() {
 
   hits = timed("a search from the bottom", () => taxonomy.rank([right], 10))
   check(hits.map(hit => hit.item) == ["bottom", "top"], "the ranking")
+  like = timed("the items like the bottom one", () => taxonomy.items_like("bottom", 10, 0.0))
+  check(like.map(hit => hit.item) == ["top"], "the items like the bottom one")
 
   categories[0].parents.push(left)
   _ = Taxonomy.new(categories) catch :cycle(names) {

@@ -29,6 +29,7 @@ type Call =
   | closest_query
   | closest_item
   | closest_all
+  | like_item
 
 // A category's parents all have lower numbers than it does.
 fn Shape.parents(self, at: Int, edit rng: random.Rng) -> List<Int> {
@@ -99,6 +100,11 @@ fn Call.make(self, take taxonomy: Taxonomy, tags: [Text]) {
     :closest_all => {
       for at in 0..tags.size { taxonomy.add("i{at}", ["c0"]) }
       _ = taxonomy.rank_by_resemblance(tags.last_items(1), tags.size, 0.0)
+    }
+    :like_item => {
+      taxonomy.add("asked", tags.last_items(1))
+      taxonomy.add("item", tags)
+      _ = taxonomy.items_like("asked", 1, 0.0)
     }
   }
 }

@@ -240,6 +240,20 @@ test "a ranking by resemblance agrees with the model" (seed: u32) {
   }
 }
 
+test "the items like an item agree with the model" (seed: u32) {
+  world = world_from(seed)
+  taxonomy = world.taxonomy()
+  for item in world.items {
+    others = world.lookalikes(item.tags).filter(hit => hit.item != item.name)
+    for least in leasts_for(others) {
+      kept = others.filter(hit => hit.resemblance.score >= least)
+      for limit in [0, 1, kept.size, kept.size + 1] {
+        expect taxonomy.items_like(item.name, limit, least) == kept.first_items(limit)
+      }
+    }
+  }
+}
+
 test "an item that is what was asked for outscores every item that's only like it" (seed: u32) {
   world = world_from(seed)
   taxonomy = world.taxonomy()
@@ -282,6 +296,9 @@ test "spelling out every implied tag changes nothing" (seed: u32) {
   for item in world.items {
     expect taxonomy.resemblance(world.padded(world.query), world.padded(item.tags))
       == taxonomy.resemblance(world.query, item.tags)
+
+    expect padded.taxonomy().items_like(item.name, 10, 0.0)
+      == taxonomy.items_like(item.name, 10, 0.0)
   }
 }
 

@@ -106,4 +106,38 @@ test "a least that isn't from 0 to 1 is refused, and is checked last" {
     and named.bits() == least.bits()
 
   expect catalog().rank_by_resemblance(["dog", "cat"], limit, least) fails :unknown_tag("cat")
+
+  expect catalog().items_like("Lady", limit, least) fails :bad_least(named)
+    and named.bits() == least.bits()
+
+  expect catalog().items_like("lady", limit, least) fails :unknown_item("lady")
+}
+
+expect listed(catalog().items_like("Zoo", 10, 0.0))
+  == ["Lady 0.8264", "Moby 0.7465", "Cleo 0.7465", "Rex 0.5275"]
+
+expect catalog().items_like("Ball", 10, 0.0) == []
+expect catalog().items_like("Blank", 10, 0.0) == []
+expect catalog().items_like("lady", each(0, 10), each(0.0, 2.0)) fails :unknown_item("lady")
+
+test "an item takes up none of its own limit, and others with the same tags stay in" {
+  var taxonomy = catalog()
+  taxonomy.add("Tramp", ["dog", "spaniel"])
+  (item, twin) = each(("Tramp", "Lady"), ("Lady", "Tramp"))
+  hits = taxonomy.items_like(item, 2, 0.0)
+  expect listed(hits) == ["{twin} 1.0000", "Zoo 0.7696"]
+  expect hits[0].resemblance.score == 1.0
+}
+
+test "an item whose tags are worth nothing is still like another, by 0" {
+  var taxonomy = no_items()
+  taxonomy.add("Lady", ["spaniel"])
+  taxonomy.add("Tramp", ["spaniel"])
+  hits = taxonomy.items_like("Lady", 10, 0.0)
+  expect hits.map(hit => (hit.item, hit.resemblance.score)) == [("Tramp", 0.0)]
+  for side in [hits[0].resemblance.first, hits[0].resemblance.second] {
+    expect rows(side.matches) == ["spaniel: spaniel by spaniel 0.0000"]
+  }
+
+  expect taxonomy.items_like("Lady", 10, 0.1) == []
 }
