@@ -49,23 +49,36 @@ fn Taxonomy.closest_items(self, search: Search, back: Pairings) -> List<Int> {
 
   // Floats from 0 up are in the same order as their bits, which sort faster.
   contenders.sort_by_int(contender => -Int(contender.score.bits()))
+
+  // The sort is stable, so items that tie stay in the order in which they were added.
+  prove every j in 0..contenders.size {
+    every i in 0..j {
+      @is_closer(search.query, contenders[i].item, contenders[j].item)
+    }
+  }
+
   contenders.first_items(search.limit).map(contender => contender.item)
 }
 
 // Returns the items that may be hits, in the order in which they were added.
 fn Taxonomy.contenders(self, search: Search, back: Pairings) -> List<Contender> {
   proved require are_known(@hierarchy, search.query) and @pairs_everything(search.query, back)
+  claim @are_contenders(search, @item_tags.size, result)
 
+  // A logarithm is too slow to work out again for each item.
   worths = List.filled_by(@counts.size, concept => @worth(concept))
-  scores: List<Score> = List.filled_by(@counts.size, concept => {
-    if back[concept] is some(found) { worths[found.ancestor] } else { 0 }
-  })
-
+  scores = @best_scores(search.query, back, worths)
   query_worth = total_of(worths, search.query)
+  proof totals_are_exact(self, search.query, search.query, scores, worths)
   var contenders = List<Contender>()
   for item, total in @totals(search.query) {
+    invariant @are_contenders(search, item, contenders)
+
     if total == unrelated or item == search.skipped { continue }
     tags = @item_tags[item]
+    proof totals_are_exact(self, tags, search.query, scores, worths)
+    proof total_is_within_worth(self, search.query, tags)
+    proof total_is_within_worth(self, tags, search.query)
     score =
       midway(coverage(total, query_worth), coverage(total_of(scores, tags), total_of(worths, tags)))
 
@@ -75,11 +88,33 @@ fn Taxonomy.contenders(self, search: Search, back: Pairings) -> List<Contender> 
   contenders
 }
 
+// For each category, the score of its best match among the query's tags.
+fn Taxonomy.best_scores(self, query: [Concept], back: Pairings, worths: [Score]) -> List<Score> {
+  proved require @pairs_everything(query, back) and @are_worths(worths)
+  claim @are_best_scores(query, @counts.size, result)
+
+  var scores = List<Score>()
+  for concept in 0..@counts.size {
+    invariant @are_best_scores(query, concept, scores)
+
+    pairing = back[concept]
+    proof rarest_is_best(self, concept, query, pairing)
+    scores.push(if pairing is some(found) { worths[found.ancestor] } else { 0 })
+  }
+
+  scores
+}
+
 fn total_of(scores: [Score], concepts: [Concept]) -> Int {
   proved require every concept in concepts { 0 <= concept < scores.size }
+  claim result == sum_at(scores, concepts)
 
   var total = 0
-  for concept in concepts { total = plus(total, scores[concept]) }
+  for done, concept in concepts {
+    invariant total == sum_at(scores, concepts[..done])
+
+    total = plus(total, scores[concept])
+  }
 
   total
 }
@@ -135,4 +170,51 @@ spec fn Taxonomy.is_closer(self, query: [Concept], item: Int, other: Int) -> Boo
 
 spec fn Taxonomy.item_resemblance(self, query: [Concept], item: Int) -> F64 {
   if 0 <= item < @item_tags.size { @exact_resemblance(query, @item_tags[item]) } else { 0.0 }
+}
+
+spec fn Taxonomy.are_contenders(self, search: Search, size: Int, contenders: [Contender]) -> Bool {
+  (every each in contenders {
+    each.item < size
+      and @qualifies(search, each.item)
+      and identical(each.score, @item_resemblance(search.query, each.item))
+  })
+    and (every j in 0..contenders.size {
+      every i in 0..j { contenders[i].item < contenders[j].item }
+    })
+    and every item in 0..size {
+      if @qualifies(search, item) {
+        any each in contenders { each.item == item }
+      }
+    }
+}
+
+spec fn Taxonomy.are_worths(self, worths: [Score]) -> Bool {
+  worths.size == @counts.size and every concept, worth in worths { worth == @exact_worth(concept) }
+}
+
+spec fn Taxonomy.are_best_scores(self, query: [Concept], size: Int, scores: [Score]) -> Bool {
+  scores.size == size and every concept, score in scores { score == @best_score(concept, query) }
+}
+
+spec fn sum_at(scores: [Score], concepts: [Concept]) -> Int {
+  concepts.sum(concept => score_at(scores, concept))
+}
+
+spec fn score_at(scores: [Score], concept: Int) -> Int { scores.get(concept) else 0 }
+
+proof fn totals_are_exact(
+  taxonomy: Taxonomy,
+  tags: [Concept],
+  query: [Concept],
+  scores: [Score],
+  worths: [Score],
+) {
+  require are_known(taxonomy.hierarchy, tags)
+  require taxonomy.are_best_scores(query, taxonomy.counts.size, scores)
+    and taxonomy.are_worths(worths)
+  claim sum_at(scores, tags) == taxonomy.total_score(tags, query)
+  claim sum_at(worths, tags) == taxonomy.total_worth(tags)
+
+  sum_same(tags, tag => score_at(scores, tag), tag => taxonomy.best_score(tag, query))
+  sum_same(tags, tag => score_at(worths, tag), tag => taxonomy.tag_worth(tag))
 }

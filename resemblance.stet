@@ -16,10 +16,14 @@ fn Taxonomy.side(self, tags: [Concept], others: [Concept], pairings: [Pairing?])
     worth = plus(worth, @worth(tag))
   }
 
+  proof total_is_within_worth(self, tags, others)
   Side { coverage: coverage(total, worth), matches }
 }
 
 fn coverage(total: Int, worth: Int) -> F64 {
+  proved require 0 <= total <= worth
+  claim identical(result, share(total, worth))
+
   if worth == 0 { 0.0 } else { F64(total) / F64(worth) }
 }
 
@@ -44,19 +48,45 @@ spec fn Taxonomy.is_resemblance(
 
 spec fn Taxonomy.is_side(self, tags: [Concept], others: [Concept], shown: Side) -> Bool {
   identical(shown.coverage, @exact_coverage(tags, others))
+    and @total_worth(tags) <= Int.max_value()
     and shown.matches.size == tags.size
     and every at, tag in tags { @is_best_match(tag, others, shown.matches[at]) }
 }
 
 spec fn Taxonomy.exact_resemblance(self, first: [Concept], second: [Concept]) -> F64 {
+  claim is_fraction(result)
+
   (@exact_coverage(first, second) + @exact_coverage(second, first)) / 2.0
 }
 
 spec fn Taxonomy.exact_coverage(self, tags: [Concept], others: [Concept]) -> F64 {
-  worth = @total_worth(tags)
-  if worth == 0 { 0.0 } else { F64(@total_score(tags, others)) / F64(worth) }
+  share(@total_score(tags, others), @total_worth(tags))
 }
 
-spec fn Taxonomy.total_worth(self, tags: [Concept]) -> Int {
-  tags.sum(tag => if 0 <= tag < @counts.size { @exact_worth(tag) } else { 0 })
+// No call returns a share of numbers outside this range: a tag never scores more than it's worth,
+// and a total that overflows panics.
+spec fn share(total: Int, worth: Int) -> F64 {
+  claim is_fraction(result)
+
+  if 0 <= total <= worth and 0 < worth <= Int.max_value() { F64(total) / F64(worth) } else { 0.0 }
+}
+
+// From 0 to 1, and never -0.0, whose bits would be out of order.
+spec fn is_fraction(number: F64) -> Bool { 0.0 < number <= 1.0 or identical(number, 0.0) }
+
+spec fn Taxonomy.total_worth(self, tags: [Concept]) -> Int { tags.sum(tag => @tag_worth(tag)) }
+
+spec fn Taxonomy.tag_worth(self, tag: Int) -> Int {
+  if 0 <= tag < @counts.size { @exact_worth(tag) } else { 0 }
+}
+
+proof fn total_is_within_worth(taxonomy: Taxonomy, tags: [Concept], others: [Concept]) {
+  require are_known(taxonomy.hierarchy, tags)
+  claim 0 <= taxonomy.total_score(tags, others) <= taxonomy.total_worth(tags)
+
+  prove every tag in tags { taxonomy.best_score(tag, others) <= taxonomy.tag_worth(tag) } by {
+    own_worth_is_best(taxonomy, tag, others)
+  }
+
+  sum_le(tags, tag => taxonomy.best_score(tag, others), tag => taxonomy.tag_worth(tag))
 }
