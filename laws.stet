@@ -217,3 +217,240 @@ pub proof fn hits_are_the_related_items(
     prove taxonomy.is_related(asked, item) == shares_ancestor
   }
 }
+
+// A resemblance is from 0 to 1, and exactly the same either way round.
+pub proof fn resemblance_is_mutual(taxonomy: Taxonomy, a: List<Text>, b: List<Text>) {
+  claim if taxonomy.resemblance(a, b) returns there { 0.0 <= there.score <= 1.0 }
+  claim if taxonomy.resemblance(a, b) returns there and taxonomy.resemblance(b, a) returns back {
+    identical(there.score, back.score)
+      and identical(there.first.coverage, back.second.coverage)
+      and identical(there.second.coverage, back.first.coverage)
+  }
+}
+
+// No set resembles another more than itself.
+pub proof fn resembles_itself_most(taxonomy: Taxonomy, a: List<Text>, b: List<Text>) {
+  claim if taxonomy.resemblance(a, b) returns other and taxonomy.resemblance(a, a) returns own {
+    other.score <= own.score
+  }
+
+  if taxonomy.resemblance(a, a) returns _
+      and tag_set(taxonomy.hierarchy, a) returns ours
+      and tag_set(taxonomy.hierarchy, b) returns theirs {
+    if taxonomy.total_worth(ours) == 0 {
+      worthless_is_unlike(taxonomy, ours, theirs)
+    } else {
+      covers_itself(taxonomy, ours)
+    }
+  }
+}
+
+// A set that has any tag that's worth anything resembles itself by exactly 1.
+pub proof fn resembles_itself_fully(taxonomy: Taxonomy, tags: List<Text>, at: Size) {
+  require at < tags.size
+  claim if taxonomy.information(tags[at]) returns worth
+      and worth > 0.0
+      and taxonomy.resemblance(tags, tags) returns own {
+    own.score == 1.0
+  }
+
+  if taxonomy.information(tags[at]) returns worth
+      and worth > 0.0
+      and taxonomy.resemblance(tags, tags) returns _
+      and tag_set(taxonomy.hierarchy, tags) returns kept {
+    concept = numbered(taxonomy.hierarchy, tags)[at]
+    prove taxonomy.exact_worth(concept) > 0
+    worth_includes_ancestors(taxonomy, kept, concept)
+    covers_itself(taxonomy, kept)
+  }
+}
+
+proof fn covers_itself(taxonomy: Taxonomy, tags: [Concept]) {
+  require are_known(taxonomy.hierarchy, tags)
+  require taxonomy.total_worth(tags) != 0 and taxonomy.total_worth(tags) <= Int.max_value()
+  claim taxonomy.exact_resemblance(tags, tags) == 1.0
+
+  prove every tag in tags { taxonomy.best_score(tag, tags) == taxonomy.tag_worth(tag) } by {
+    own_worth_is_best(taxonomy, tag, tags)
+  }
+
+  sum_same(tags, tag => taxonomy.best_score(tag, tags), tag => taxonomy.tag_worth(tag))
+}
+
+// A set is worth at least as much as any category that it falls under.
+proof fn worth_includes_ancestors(taxonomy: Taxonomy, tags: [Concept], ancestor: Concept) {
+  require are_known(taxonomy.hierarchy, tags) and falls_under(taxonomy.hierarchy, tags, ancestor)
+  claim taxonomy.exact_worth(ancestor) <= taxonomy.total_worth(tags)
+
+  prove every tag in tags { taxonomy.tag_worth(tag) >= 0 } by {
+    ancestor_is_worth_no_more(taxonomy, tag, tag)
+  }
+
+  prove every tag in tags {
+    if is_under(taxonomy.hierarchy, tag, ancestor) {
+      taxonomy.exact_worth(ancestor) <= taxonomy.tag_worth(tag) <= taxonomy.total_worth(tags)
+    }
+  } by {
+    ancestor_is_worth_no_more(taxonomy, tag, ancestor)
+  }
+}
+
+// Tags that are worth nothing have no ancestor that's worth more, so nothing scores against them.
+proof fn worthless_is_unlike(taxonomy: Taxonomy, tags: [Concept], others: [Concept]) {
+  require are_known(taxonomy.hierarchy, tags) and taxonomy.total_worth(tags) == 0
+  claim taxonomy.exact_resemblance(tags, others) == 0.0
+
+  prove every ancestor in 0..taxonomy.counts.size {
+    if falls_under(taxonomy.hierarchy, tags, ancestor) { taxonomy.exact_worth(ancestor) <= 0 }
+  } by {
+    worth_includes_ancestors(taxonomy, tags, ancestor)
+  }
+
+  prove every other in others { taxonomy.best_score(other, tags) == 0 }
+  prove taxonomy.total_score(others, tags) == 0
+}
+
+// Adding tags that are repeated or already implied changes nothing in a resemblance, whichever side
+// they're added to.
+pub proof fn resemblance_ignores_implied_tags(
+  taxonomy: Taxonomy,
+  first: List<Text>,
+  longer_first: List<Text>,
+  second: List<Text>,
+  longer_second: List<Text>,
+) {
+  require adds_nothing(taxonomy.hierarchy, first, longer_first)
+  require adds_nothing(taxonomy.hierarchy, second, longer_second)
+  claim if taxonomy.resemblance(first, second) returns plain
+      and taxonomy.resemblance(longer_first, longer_second) returns padded {
+    identical(plain, padded)
+  }
+
+  same_tag_set(taxonomy.hierarchy, first, longer_first)
+  same_tag_set(taxonomy.hierarchy, second, longer_second)
+}
+
+// Nor do they change a ranking by resemblance. `add_ignores_implied_tags` covers the items' side.
+pub proof fn lookalikes_ignore_implied_tags(
+  taxonomy: Taxonomy,
+  query: List<Text>,
+  longer: List<Text>,
+  limit: Size,
+  least: F64,
+) {
+  require adds_nothing(taxonomy.hierarchy, query, longer)
+  claim if taxonomy.rank_by_resemblance(query, limit, least) returns plain
+      and taxonomy.rank_by_resemblance(longer, limit, least) returns padded {
+    identical(plain, padded)
+  }
+
+  same_tag_set(taxonomy.hierarchy, query, longer)
+}
+
+// In both rankings by resemblance, the scores that a caller is shown never rise or go below the
+// least, and no item is listed twice. No item is like itself.
+pub proof fn lookalikes_are_best_first(
+  taxonomy: Taxonomy,
+  query: List<Text>,
+  item: Text,
+  limit: Size,
+  least: F64,
+) {
+  claim if taxonomy.rank_by_resemblance(query, limit, least) returns hits {
+    are_best_first(hits, least)
+  }
+
+  claim if taxonomy.items_like(item, limit, least) returns hits {
+    are_best_first(hits, least) and every hit in hits { hit.item != item }
+  }
+}
+
+spec fn are_best_first(hits: [Lookalike], least: F64) -> Bool {
+  every j, later in hits {
+    later.resemblance.score >= least and every i in 0..j {
+      hits[i].resemblance.score >= later.resemblance.score and hits[i].item != later.item
+    }
+  }
+}
+
+// Take any item that a ranking left out, and ask for its resemblance. It's no more than any hit's.
+pub proof fn no_closer_item_is_left_out(
+  taxonomy: Taxonomy,
+  query: List<Text>,
+  limit: Size,
+  least: F64,
+  item: Text,
+  tags: List<Text>,
+) {
+  claim if taxonomy.item_names.position(item) is some(at)
+      and tag_set(taxonomy.hierarchy, tags) returns kept
+      and kept == taxonomy.item_tags[at]
+      and taxonomy.resemblance(query, tags) returns missed
+      and taxonomy.rank_by_resemblance(query, limit, least) returns hits
+      and not hits.any(hit => hit.item == item) {
+    every hit in hits { missed.score <= hit.resemblance.score }
+  }
+
+  if taxonomy.item_names.position(item) is some(at)
+      and tag_set(taxonomy.hierarchy, query) returns asked
+      and taxonomy.rank_by_resemblance(query, limit, least) returns hits
+      and not hits.any(hit => hit.item == item) {
+    left_out_is_no_closer(taxonomy, Search { query: asked, limit, least }, hits, at)
+  }
+}
+
+// The same holds for the items like a given one, apart from that item.
+pub proof fn no_more_alike_item_is_left_out(
+  taxonomy: Taxonomy,
+  asked: Text,
+  limit: Size,
+  least: F64,
+  item: Text,
+) {
+  require item != asked
+
+  claim if taxonomy.item_names.position(asked) is some(own)
+      and taxonomy.item_names.position(item) is some(at)
+      and taxonomy.items_like(asked, limit, least) returns hits
+      and not hits.any(hit => hit.item == item) {
+    every hit in hits {
+      taxonomy.item_resemblance(taxonomy.item_tags[own], at) <= hit.resemblance.score
+    }
+  }
+
+  if taxonomy.item_names.position(asked) is some(own)
+      and taxonomy.item_names.position(item) is some(at)
+      and taxonomy.items_like(asked, limit, least) returns hits
+      and not hits.any(hit => hit.item == item) {
+    search = Search { query: taxonomy.item_tags[own], limit, least, skipped: own }
+    left_out_is_no_closer(taxonomy, search, hits, at)
+  }
+}
+
+proof fn left_out_is_no_closer(taxonomy: Taxonomy, search: Search, hits: [Lookalike], item: Int) {
+  require taxonomy.are_lookalikes(search, hits)
+  require 0 <= item < taxonomy.item_tags.size and item != search.skipped
+  require every hit in hits { taxonomy.item_named(hit.item) != item }
+  claim every hit in hits {
+    taxonomy.item_resemblance(search.query, item) <= hit.resemblance.score
+  }
+
+  if not taxonomy.is_related(search.query, item) {
+    unrelated_is_unlike(taxonomy, search.query, item)
+  }
+}
+
+// So leaving out an item that shares no ancestor never favors a worse one.
+proof fn unrelated_is_unlike(taxonomy: Taxonomy, query: [Concept], item: Int) {
+  require 0 <= item < taxonomy.item_tags.size and not taxonomy.is_related(query, item)
+  claim taxonomy.item_resemblance(query, item) == 0.0
+
+  tags = taxonomy.item_tags[item]
+  prove every concept in 0..taxonomy.counts.size { taxonomy.exact_worth(concept) >= 0 } by {
+    ancestor_is_worth_no_more(taxonomy, concept, concept)
+  }
+
+  prove every tag in query { taxonomy.best_score(tag, tags) == 0 }
+  prove every tag in tags { taxonomy.best_score(tag, query) == 0 }
+  prove taxonomy.total_score(query, tags) == 0 and taxonomy.total_score(tags, query) == 0
+}
