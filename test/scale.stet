@@ -16,6 +16,17 @@ fn timed<T, E>(what: Str, work: fn() -> T fails E) -> T fails E {
   answer
 }
 
+// The fastest of five runs, since a busy machine only ever adds time.
+fn fastest_time<T, E>(work: fn() -> T fails E) -> Duration fails E {
+  times = List.filled_by(5, _ => {
+    start = Clock.monotonic()
+    _ = work()
+    Clock.monotonic() - start
+  })
+
+  times.sorted()[0]
+}
+
 // About the size and shape of a large ontology, where a third of the categories have two parents.
 fn large_catalog() {
   (category_count, item_count) = (50_000, 1_000_000)
@@ -47,6 +58,10 @@ fn large_catalog() {
   check(closest[0].resemblance.score == 1.0, "a perfect match")
   more = timed("the closest 100,000", () => taxonomy.rank_by_resemblance(query, 100_000, 0.0))
   check(more[..10] == closest, "a longer ranking by resemblance's start")
+
+  one_way = fastest_time(() => taxonomy.rank(query, 10))
+  both_ways = fastest_time(() => taxonomy.rank_by_resemblance(query, 10, 0.0))
+  check(both_ways <= one_way * 3, "the time that a ranking by resemblance takes")
 
   like = timed("the ten most like an item", () => taxonomy.items_like("exact", 10, 0.0))
   check(like == more[1..11], "the items like an item")
@@ -87,7 +102,32 @@ fn deep_ladder() {
   fail Wrong { what: "a long cycle was accepted" }
 }
 
+// Rounding matters most when tags are worth next to nothing. In this chain, the category at each
+// depth lacks just that many of the million items.
+fn nearly_universal_tags() {
+  (levels, item_count) = (20, 1_000_000)
+  var taxonomy = Taxonomy.new(List.filled_by(levels, at => {
+    Category { name: "c{at}", parents: if at == 0 { [] } else { ["c{at - 1}"] } }
+  }))
+
+  for item in 0..item_count { taxonomy.add("i{item}", ["c{min(item, levels - 1)}"]) }
+
+  worths = List.filled_by(levels, at => (F64(item_count + 1) / F64(item_count - at + 1)).log2())
+  var worst = 0.0
+  for low in 1..levels {
+    for high in 1..=low {
+      expected = (1.0 + worths[high] / worths[low]) / 2.0
+      error = (taxonomy.resemblance(["c{high}"], ["c{low}"]).score - expected).abs()
+      check(error <= 1e-8 / worths[high], "README.md's limit on rounding")
+      worst = max(worst, error)
+    }
+  }
+
+  Console.print("the worst rounding of a resemblance: {worst.to_fixed(6)}")
+}
+
 fn main() {
   large_catalog()
   deep_ladder()
+  nearly_universal_tags()
 }
