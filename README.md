@@ -50,6 +50,9 @@ demo/main.stet is a longer example, which takes its query from the command line.
 | `add(item, tags)` | Adds an item. Later scores take it into account. |
 | `rank(query, limit)` | Returns the best items, each with its score and a match for each query tag. |
 | `compare(query, tags)` | Returns the same score and matches for any set of tags. |
+| `rank_by_resemblance(query, limit, least)` | Returns the items that most resemble the query, each with its whole resemblance. |
+| `items_like(item, limit, least)` | Does the same with an item's tags as the query, and leaves that item out. |
+| `resemblance(first, second)` | Scores two sets of tags both ways, from 0 to 1, with each side's coverage and matches. |
 | `similarity(a, b)` | Scores two concepts. |
 | `common_ancestor(a, b)` | Names the ancestor behind that score, or returns none. |
 | `count(category)` | Says how many items are at or beneath a category. |
@@ -57,7 +60,39 @@ demo/main.stet is a longer example, which takes its query from the command line.
 | `item_count()` | Says how many items there are. |
 
 Bad input fails with a `Problem` that names the culprit: `:cycle`, `:duplicate_category`,
-`:unknown_parent`, `:duplicate_item` or `:unknown_tag`.
+`:unknown_parent`, `:duplicate_item`, `:unknown_item`, `:unknown_tag` or `:bad_least`. The last is
+for a `least` that isn't a number from 0 to 1.
+
+## Which ranking to use
+- Use `rank` to find items that **have** what you ask for, whatever else they have. An item's other
+  tags cost it nothing, so items with many tags tend to win.
+- Use `rank_by_resemblance` when the query **describes the whole item**, or to get close matches
+  only. An item's other tags count against it, and the score runs from 0 to 1, so `least` can cut
+  off the poor ones. A least of 0 cuts off nothing, and 1 keeps just the perfect matches.
+- Use `items_like` for "more like this one".
+
+To go on with the example:
+```stet
+  pets.add("Zoo", ["spaniel", "whale", "goldfish"])
+
+  for hit in pets.rank(["spaniel"], 2) {
+    Console.print("{hit.item} scores {hit.score.to_fixed(2)}")
+  }
+
+  for hit in pets.rank_by_resemblance(["spaniel"], 10, 0.5) {
+    Console.print("{hit.item} resembles it by {hit.resemblance.score.to_fixed(2)}")
+  }
+
+  for hit in pets.items_like("Lady", 1, 0.0) { Console.print("{hit.item} is most like Lady") }
+```
+```text
+Lady scores 0.74
+Zoo scores 0.74
+Lady resembles it by 1.00
+Zoo resembles it by 0.81
+Zoo is most like Lady
+```
+In a hit's `resemblance`, the `first` side is the query and the `second` is the item.
 
 ## How it scores
 - **A category** is worth log2((items + 1) / (items beneath it + 1)) bits. That's 0 if it has every
@@ -65,20 +100,29 @@ Bad input fails with a `Problem` that names the culprit: `:cycle`, `:duplicate_c
 - **Two concepts** score what their rarest shared ancestor is worth (Resnik's measure), or 0 if they
   share none. A concept counts as its own ancestor.
 - **A set of tags** scores the mean of each query tag's best match. Tags that a more specific one
-  implies are dropped first, on both sides. For a score that runs both ways, average `compare(a, b)`
-  and `compare(b, a)`.
+  implies are dropped first, on both sides.
+- **A resemblance** is the mean of the two sides' coverages. A side's coverage is the total of its
+  tags' best matches on the other side, divided by the total worth of its own tags. It's 0 if
+  they're worth nothing, so tags that every item has resemble nothing, not even themselves.
 - **A ranking** leaves out items that share no ancestor with the query. Items with equal scores
   stay in the order in which they were added. Scores are rounded to about a billionth of a bit, so
   two items that the formula would tie, or all but tie, can come in either order.
+- **A ranking by resemblance** does the same, and also leaves out items below the least. Both the
+  order and the least go by the resemblance that's returned. That comes from the rounded scores, so
+  it's within 10^-8 / w of the formula, where w is the mean worth of a side's tags, on the side
+  where that's lower. Two items can swap if the formula puts them closer than their two limits
+  together. The limit is 10^-8 for tags that are worth a bit each, but 0.007 for a tag that only one
+  item in a million lacks. A side that's worth nothing makes the resemblance exactly 0.
 
 ## What it costs
-`add` and `compare` take time in proportion to their tags and the categories and links above them.
-`rank` passes over the whole hierarchy and every item once for each query tag, so a query with
-thousands of tags is slow.
+`add`, `compare` and `resemblance` take time in proportion to their tags and the categories and
+links above them. `rank` passes over the whole hierarchy and every item once for each query tag, so
+a query with thousands of tags is slow. The rankings by resemblance do that too, and take one more
+pass. So `items_like` is slow for an item with thousands of tags.
 
 With 50,000 categories and a million items of five tags, adding an item took about 8 µs, and the
-best ten for five tags took 0.09 s. Each further hit took about 4 µs, and the whole run took 240 MB
-(test/scale.stet).
+best ten for five tags took 0.09 s. Each further hit took about 4 µs. By resemblance, the best ten
+took 0.12 s, and each further hit about 8 µs. The whole run took 350 MB (test/scale.stet).
 
 ## What's proved
 These hold for every call that doesn't panic, and the last section says when one can.
@@ -89,10 +133,11 @@ These hold for every call that doesn't panic, and the last section says when one
 - A hierarchy is only refused for a fault that it really has, so a sound one never is. For a cycle,
   that rests on a check at run time (see below).
 - `add` refuses just a name that's in use or an unknown tag, and then changes nothing. The other
-  calls refuse just an unknown tag. A refusal names that item, or the first unknown tag.
+  calls refuse just an unknown tag, an unknown item or a least that isn't from 0 to 1, whatever the
+  limit. A refusal names that item or the first unknown tag, and only otherwise the least.
 - A category's count is the number of items beneath it, each counted once.
 - Adding a tag that's repeated or implied changes nothing in what `add` accepts and stores, or in
-  what `compare` and `rank` return.
+  what `compare`, `rank`, `resemblance` and `rank_by_resemblance` return.
 
 **Scores**
 - `information` returns the worth of a category's count, by the same whole-number logarithm as
@@ -112,6 +157,18 @@ These hold for every call that doesn't panic, and the last section says when one
 - An item is only a hit if it shares an ancestor with the query, and then it's only left out if
   `limit` others rank above it.
 
+**Resemblance**
+- Coverages and resemblances follow the formulas above, in floats, from the whole-number scores.
+  Each side's matches follow the same rules as `compare`'s.
+- A resemblance is from 0 to 1, and exactly the same either way round. No set resembles another more
+  than itself, and a set with any tag that's worth anything resembles itself by exactly 1.
+- `rank_by_resemblance` and `items_like` return items best first, each once and with its own
+  resemblance. Those with equal resemblances are in the order in which they were added.
+- An item is only a hit there if it shares an ancestor with the query, reaches the least and isn't
+  the item that was asked about. Then it's only left out if `limit` others rank above it.
+- Apart from the item that was asked about, none that's left out has a higher resemblance than a
+  hit.
+
 ## What's only tested
 - That the whole-number logarithm, once it's turned into a float, matches the formula to eight
   decimal places, and that one more item always lowers a category's worth. Both are tried on every
@@ -119,21 +176,26 @@ These hold for every call that doesn't panic, and the last section says when one
 - That in a search for one tag, an item beneath it scores strictly more than one that's only related
   to it.
 - That time and memory grow as "What it costs" says, in six shapes of hierarchy
-  (tests/growth.tests). `rank` is only tried there with one or two query tags.
+  (tests/growth.tests). The rankings are only tried there with one or two query tags.
+- That on the million items, the best ten by resemblance for five tags take at most three times as
+  long as `rank`'s (test/scale.stet).
+- The limit on a resemblance's rounding. It follows from the logarithm's eight places, and is tried
+  on tags that nearly all of a million items have (test/scale.stet).
 - That the graph library's search doesn't panic or report a false cycle. It's tried on every graph
   of four categories, on generated ones, and on one of 100,000 levels.
 - That the order in which the categories are given makes no difference to any answer. If they're
   refused, it can change which fault is named.
-- That a query of fewer than 2^28 tags can't overflow its total.
+- That a set of fewer than 2^28 tags can't overflow its total.
 - The wording of a `Problem`.
 
-tests/model.tests also compares counts, scores, matches and rankings with a slow, plain model.
+tests/model.tests also compares counts, scores, matches, resemblances and rankings with a slow,
+plain model.
 
 ## What's checked at run time
 It's proved that every call in the table ends, and that no index or sum in the package's own code
 goes out of range. It panics on purpose:
 - if the graph library reports a cycle that isn't there, which is checked each time it reports one
 - beyond 2^30 categories or links, or 2^32 - 1 items
-- if a query's total score overflows, which takes at least 2^28 tags.
+- if a set's total score or worth overflows, which takes at least 2^28 tags.
 
-`rank`'s limit is a `Size`, so a negative one panics in the caller's code.
+A ranking's limit is a `Size`, so a negative one panics in the caller's code.
