@@ -103,7 +103,7 @@ In a hit's `resemblance`, the `first` side is the query and the `second` is the 
   implies are dropped first, on both sides.
 - **A resemblance** is the mean of the two sides' coverages. A side's coverage is the total of its
   tags' best matches on the other side, divided by the total worth of its own tags. It's 0 if
-  they're worth nothing, so tags that every item has resemble nothing, not even themselves.
+  they're worth nothing, so a set of tags that every item has resembles even itself by 0.
 - **A ranking** leaves out items that share no ancestor with the query. Items with equal scores
   stay in the order in which they were added. Scores are rounded to about a billionth of a bit, so
   two items that the formula would tie, or all but tie, can come in either order.

@@ -286,6 +286,7 @@ proof fn worth_includes_ancestors(taxonomy: Taxonomy, tags: [Concept], ancestor:
     ancestor_is_worth_no_more(taxonomy, tag, tag)
   }
 
+  // The prover can find this step by itself, but it's the reason that the claim holds.
   prove every tag in tags {
     if is_under(taxonomy.hierarchy, tag, ancestor) {
       taxonomy.exact_worth(ancestor) <= taxonomy.tag_worth(tag) <= taxonomy.total_worth(tags)
@@ -326,6 +327,7 @@ pub proof fn resemblance_ignores_implied_tags(
     identical(plain, padded)
   }
 
+  // Both calls read the same two tag sets.
   same_tag_set(taxonomy.hierarchy, first, longer_first)
   same_tag_set(taxonomy.hierarchy, second, longer_second)
 }

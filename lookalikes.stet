@@ -77,6 +77,8 @@ fn Taxonomy.contenders(self, search: Search, back: Pairings) -> List<Contender> 
     if total == unrelated or item == search.skipped { continue }
     tags = @item_tags[item]
     proof totals_are_exact(self, tags, search.query, scores, worths)
+
+    // Neither side scores more than it's worth.
     proof total_is_within_worth(self, search.query, tags)
     proof total_is_within_worth(self, tags, search.query)
     score =
@@ -91,12 +93,10 @@ fn Taxonomy.contenders(self, search: Search, back: Pairings) -> List<Contender> 
 // For each category, the score of its best match among the query's tags.
 fn Taxonomy.best_scores(self, query: [Concept], back: Pairings, worths: [Score]) -> List<Score> {
   proved require @pairs_everything(query, back) and @are_worths(worths)
-  claim @are_best_scores(query, @counts.size, result)
+  claim @are_best_scores(query, result)
 
   var scores = List<Score>()
   for concept in 0..@counts.size {
-    invariant @are_best_scores(query, concept, scores)
-
     pairing = back[concept]
     proof rarest_is_best(self, concept, query, pairing)
     scores.push(if pairing is some(found) { worths[found.ancestor] } else { 0 })
@@ -110,11 +110,7 @@ fn total_of(scores: [Score], concepts: [Concept]) -> Int {
   claim result == sum_at(scores, concepts)
 
   var total = 0
-  for done, concept in concepts {
-    invariant total == sum_at(scores, concepts[..done])
-
-    total = plus(total, scores[concept])
-  }
+  for concept in concepts { total = plus(total, scores[concept]) }
 
   total
 }
@@ -192,8 +188,9 @@ spec fn Taxonomy.are_worths(self, worths: [Score]) -> Bool {
   worths.size == @counts.size and every concept, worth in worths { worth == @exact_worth(concept) }
 }
 
-spec fn Taxonomy.are_best_scores(self, query: [Concept], size: Int, scores: [Score]) -> Bool {
-  scores.size == size and every concept, score in scores { score == @best_score(concept, query) }
+spec fn Taxonomy.are_best_scores(self, query: [Concept], scores: [Score]) -> Bool {
+  scores.size == @counts.size
+    and every concept, score in scores { score == @best_score(concept, query) }
 }
 
 spec fn sum_at(scores: [Score], concepts: [Concept]) -> Int {
@@ -210,11 +207,7 @@ proof fn totals_are_exact(
   worths: [Score],
 ) {
   require are_known(taxonomy.hierarchy, tags)
-  require taxonomy.are_best_scores(query, taxonomy.counts.size, scores)
-    and taxonomy.are_worths(worths)
+  require taxonomy.are_best_scores(query, scores) and taxonomy.are_worths(worths)
   claim sum_at(scores, tags) == taxonomy.total_score(tags, query)
   claim sum_at(worths, tags) == taxonomy.total_worth(tags)
-
-  sum_same(tags, tag => score_at(scores, tag), tag => taxonomy.best_score(tag, query))
-  sum_same(tags, tag => score_at(worths, tag), tag => taxonomy.tag_worth(tag))
 }

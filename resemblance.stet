@@ -87,6 +87,4 @@ proof fn total_is_within_worth(taxonomy: Taxonomy, tags: [Concept], others: [Con
   prove every tag in tags { taxonomy.best_score(tag, others) <= taxonomy.tag_worth(tag) } by {
     own_worth_is_best(taxonomy, tag, others)
   }
-
-  sum_le(tags, tag => taxonomy.best_score(tag, others), tag => taxonomy.tag_worth(tag))
 }
