@@ -1,19 +1,23 @@
 # Notes
 
 ## Open questions
-None.
+- **Should an item that was added with (spaniel, dog) still be a dog once spaniel is taken off?**
+  Today it isn't. The ticket for `remove_tag` says that an item keeps its other tags, but SPEC.md
+  says that listing an implied tag changes nothing (rule 3), and an item that was added with just
+  (spaniel) is left with no tags. Both can't hold, so the rule stands. Keeping dog would take an
+  exception in SPEC.md, and storing each item's implied tags.
 
 ## Rules that must always hold
 1. An item counts once toward a category, however many of its tags or routes lead there.
 2. No concept is more similar to another than to itself.
 3. Adding a tag that a more specific one already implies changes nothing, on an item, in a query or
-   on either side of a resemblance.
+   on either side of a resemblance. That includes what `remove_tag` later does to the item.
 4. A circular hierarchy is refused, and a sound one is accepted.
 5. The ancestor shown for a tag is really shared with its partner, and no tag of the item shares a
    rarer one.
 6. No item is ranked below, or left out in favor of, one that scores less, by the score that the
    ranking returns. The one exception is the item that `items_like` was asked about.
-7. An item that's refused changes nothing.
+7. A call that's refused changes nothing.
 8. A refusal names a real culprit.
 9. A call doesn't walk the same ancestors again for each of an item's tags, each repeat or each hit.
    Only a ranking may do so for each query tag, so a query of thousands of tags may be slow. In
@@ -21,6 +25,8 @@ None.
 10. A resemblance is from 0 to 1, and exactly the same either way round.
 11. No set resembles another more than itself, and a set that's worth anything resembles itself by
     exactly 1.
+12. After a tag is taken off, every count, score, match and ranking is exactly that of a new catalog
+    with the same items, added in the same order, each with the tags that it now has.
 
 ## Other rules
 - A category's worth keeps its two added 1s, so it's finite when no item is beneath the category.
@@ -45,3 +51,7 @@ None.
   -0.0 is 0.
 - On README.md's million items, the best ten by resemblance take at most three times as long as
   `rank`'s best ten.
+- An item isn't tagged with a tag that's only implied, even one that `add` was given. So taking dog
+  off a spaniel is refused, since it would still be a dog.
+- `remove_tag`'s time doesn't grow with the number of items. A thousand calls on README.md's million
+  items take well under a second.
