@@ -129,6 +129,25 @@ fn count_once(edit counts: List<ItemCount>, concepts: Set<Concept>) {
   }
 }
 
+// Takes a tag off an item, which keeps its name, its place and its other tags. Those don't include
+// any that `add` dropped as implied. It fails if the tag isn't a category, if there's no such item
+// or if the item isn't tagged with it.
+pub fn Taxonomy.remove_tag(edit self, item: Str, tag: Str) fails Problem {
+  removed = concept_named(@hierarchy, tag)
+  own = @item_names.position(item) else fail :unknown_item(item)
+  if not @item_tags[own].has(removed) { fail :not_tagged(item, tag) }
+
+  // The item still counts toward each category that another of its tags leads to.
+  kept = @item_tags[own].filter(other => other != removed)
+  lost = ancestors(@hierarchy, [removed]).difference(ancestors(@hierarchy, kept))
+  uncount_once(edit @counts, lost)
+  @item_tags[own] = kept
+}
+
+fn uncount_once(edit counts: List<ItemCount>, concepts: Set<Concept>) {
+  for concept in concepts { counts[concept] -= 1 }
+}
+
 pub fn Taxonomy.item_count(self) -> Size {
   claim terminates
   claim result == @item_names.size

@@ -10,6 +10,8 @@ pub type Problem =
   | unknown_item(Text)
   // The least resemblance that a ranking was asked for isn't a number from 0 to 1.
   | bad_least(F64)
+  // The item doesn't have this tag, or only has it by way of a more specific one.
+  | not_tagged(item: Text, tag: Text)
 
 pub Problem is Shown {
   fn text(self) -> Text {
@@ -21,6 +23,7 @@ pub Problem is Shown {
       :duplicate_item(name) => "the item \"{name}\" has already been added"
       :unknown_item(name) => "the item \"{name}\" hasn't been added"
       :bad_least(least) => "the least resemblance, {least}, isn't a number from 0 to 1"
+      :not_tagged(item, tag) => "the item \"{item}\" isn't tagged with \"{tag}\""
     }
   }
 }

@@ -20,7 +20,8 @@ pub spec fn has_problem(categories: [Category], problem: Problem) -> Bool {
     :cycle(names) => names.size > 0 and every at, name in names {
       lists_link(categories, name, names[if at + 1 < names.size { at + 1 } else { 0 }])
     }
-    :unknown_tag(_) | :duplicate_item(_) | :unknown_item(_) | :bad_least(_) => false
+    :unknown_tag(_) | :duplicate_item(_) | :unknown_item(_) | :bad_least(_) | :not_tagged(_, _) =>
+      false
   }
 }
 
