@@ -1,7 +1,7 @@
 // Compares the package with a slow model that was written from SPEC.md and NOTES.md. It works on
 // names and floats, and sees only what a user of the package would.
 
-import likeness { Category, Comparison, Connection, Lookalike, Resemblance, Taxonomy }
+import likeness { Category, Comparison, Connection, Lookalike, Problem, Resemblance, Taxonomy }
 import random
 
 data Item { name: Text, tags: List<Text> }
@@ -299,6 +299,43 @@ test "spelling out every implied tag changes nothing" (seed: u32) {
 
     expect padded.taxonomy().items_like(item.name, 10, 0.0)
       == taxonomy.items_like(item.name, 10, 0.0)
+  }
+}
+
+// Returns the refusal, if there is one. Listing an implied tag changes nothing, so it doesn't
+// count.
+fn World.remove_tag(edit self, name: Str, tag: Str) -> Problem? {
+  if not @names().has(tag) { return :unknown_tag(tag) }
+  at = @items.find_where(item => item.name == name) else return :unknown_item(name)
+  tags = @specific(@items[at].tags)
+  if not tags.has(tag) { return :not_tagged(name, tag) }
+  @items[at].tags = tags.filter(other => other != tag)
+  none
+}
+
+// This tries every tag on every item, in any order. One item is added partway through, so it's
+// unknown until then.
+test "taking tags off agrees with the model, and leaves what a new catalog would" (seed: u32) {
+  var world = world_from(seed), rng = random.new(seed)
+  var taxonomy = world.taxonomy()
+  late = Item { name: "late", tags: world.query }
+  tags = world.names() + ["lost"]
+  var calls = (world.items + [late]).flat_map(item => tags.map(tag => (item.name, tag)))
+  rng.shuffle(edit calls)
+
+  for at, (item, tag) in calls {
+    if at == calls.size / 2 {
+      world.items.push(late)
+      taxonomy.add(late.name, late.tags)
+    }
+
+    if world.remove_tag(item, tag) is some(expected) {
+      expect taxonomy.remove_tag(item, tag) fails refusal and refusal == expected
+    } else {
+      taxonomy.remove_tag(item, tag)
+    }
+
+    expect taxonomy == world.taxonomy()
   }
 }
 
