@@ -38,9 +38,12 @@ fn large_catalog() {
 
   var taxonomy = timed("50,000 categories", () => Taxonomy.new(categories))
   query = List.filled_by(5, at => "c{category_count - 1 - at}")
+  var mistagged = List<(Text, List<Text>)>()
   timed("1,000,000 items of five tags", () => {
     for item in 1..item_count {
-      taxonomy.add("i{item}", List.filled_by(5, _ => "c{rng.below(category_count)}"))
+      tags = List.filled_by(5, _ => "c{rng.below(category_count)}")
+      taxonomy.add("i{item}", tags)
+      if item % 1_000 == 1 { mistagged.push(("i{item}", tags)) }
     }
   })
 
@@ -71,6 +74,26 @@ fn large_catalog() {
   check(comparison.matches.all(each => each.via?.partner == each.tag), "a set against itself")
   resemblance = timed("the same, both ways", () => taxonomy.resemblance(all, all))
   check(resemblance.score == 1.0, "a set's resemblance to itself")
+
+  correct_items(edit taxonomy, mistagged)
+}
+
+// Takes each item's deepest tag off it, and then the rest.
+fn correct_items(edit taxonomy: Taxonomy, items: [(Text, List<Text>)]) {
+  tagged = taxonomy.count("c0")
+  specific = items.map(((item, tags)) => (item, taxonomy.compare(tags, []).matches))
+
+  start = Clock.monotonic()
+  for (item, matches) in specific { taxonomy.remove_tag(item, matches[0].tag) }
+  time = Clock.monotonic() - start
+  Console.print("{items.size.with_commas()} corrections: {time.ms()} ms")
+  check(time < 250ms, "the time that the corrections take")
+
+  for (item, matches) in specific {
+    for each in matches[1..] { taxonomy.remove_tag(item, each.tag) }
+  }
+
+  check(taxonomy.count("c0") == tagged - items.size, "the root's count after the corrections")
 }
 
 // Each of a level's two categories has both of the level above as parents, so the number of routes

@@ -18,6 +18,7 @@ type Tags = top_down | bottom_up | leaves | most_parents_repeated | drawn
 
 type Call =
   | add
+  | remove_tag
   | compare_query
   | compare_tags
   | compare_both
@@ -70,6 +71,11 @@ fn Tags.among(self, categories: [Category], edit rng: random.Rng) -> List<Text> 
 fn Call.make(self, take taxonomy: Taxonomy, tags: [Text]) {
   match self {
     :add => taxonomy.add("item", tags)
+    // The first match is for the deepest tag, which no other implies.
+    :remove_tag => {
+      taxonomy.add("item", tags)
+      taxonomy.remove_tag("item", taxonomy.compare(tags, []).matches[0].tag)
+    }
     :compare_query => _ = taxonomy.compare(tags, ["c0"])
     :compare_tags => _ = taxonomy.compare(["c0"], tags)
     :compare_both => _ = taxonomy.compare(tags, tags)
