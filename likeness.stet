@@ -133,6 +133,27 @@ fn count_once(edit counts: List<ItemCount>, concepts: Set<Concept>) {
 // any that `add` dropped as implied. It fails if the tag isn't a category, if there's no such item
 // or if the item isn't tagged with it.
 pub fn Taxonomy.remove_tag(edit self, item: Str, tag: Str) fails Problem {
+  claim terminates
+  claim succeeds == (old self).is_tagged(item, tag)
+  claim if fails { identical(self, old self) }
+  claim if fails refusal {
+    if not @hierarchy.names.has(tag) {
+      blames_first_unknown(@hierarchy, [tag], refusal)
+    } else if not @item_names.has(item) {
+      refusal is :unknown_item(name) and name == item
+    } else {
+      refusal is :not_tagged(name, missing) and name == item and missing == tag
+    }
+  }
+
+  claim identical(@hierarchy, old @hierarchy) and identical(@item_names, old @item_names)
+  claim if succeeds {
+    @item_names.position(item) is some(at)
+      and @hierarchy.names.position(tag) is some(concept)
+      and @item_tags
+        == (old @item_tags).with_item_at(at, (old @item_tags)[at].filter(other => other != concept))
+  }
+
   removed = concept_named(@hierarchy, tag)
   own = @item_names.position(item) else fail :unknown_item(item)
   if not @item_tags[own].has(removed) { fail :not_tagged(item, tag) }
@@ -144,8 +165,27 @@ pub fn Taxonomy.remove_tag(edit self, item: Str, tag: Str) fails Problem {
   @item_tags[own] = kept
 }
 
+spec fn Taxonomy.is_tagged(self, item: Str, tag: Str) -> Bool {
+  @item_names.position(item) is some(at)
+    and @hierarchy.names.position(tag) is some(concept)
+    and @item_tags[at].has(concept)
+}
+
 fn uncount_once(edit counts: List<ItemCount>, concepts: Set<Concept>) {
-  for concept in concepts { counts[concept] -= 1 }
+  proved require every concept in concepts { 0 <= concept < counts.size and counts[concept] > 0 }
+
+  claim counts.size == old counts.size
+  claim every concept, count in counts {
+    count == (old counts)[concept] - Int(concepts.has(concept))
+  }
+
+  for concept in concepts {
+    invariant every at, count in counts {
+      count == (old counts)[at] - Int(concepts.has(at) and not _rest.has(at))
+    }
+
+    counts[concept] -= 1
+  }
 }
 
 pub fn Taxonomy.item_count(self) -> Size {
