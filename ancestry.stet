@@ -24,6 +24,10 @@ pub spec fn is_most_specific(hierarchy: Hierarchy, tags: [Concept], concept: Con
   tags.has(concept) and not any tag in tags { tag != concept and is_under(hierarchy, tag, concept) }
 }
 
+pub spec fn has_none_implied(hierarchy: Hierarchy, tags: [Concept]) -> Bool {
+  every tag in tags { is_most_specific(hierarchy, tags, tag) }
+}
+
 // `longer` has all of these names, in any order, and otherwise only ancestors of them.
 pub spec fn adds_nothing(hierarchy: Hierarchy, names: [Text], longer: [Text]) -> Bool {
   (every name in names { longer.has(name) }) and every tag in numbered(hierarchy, longer) {
@@ -151,7 +155,10 @@ pub fn concept_named(hierarchy: Hierarchy, name: Str) -> Concept fails Problem {
 pub fn tag_set(hierarchy: Hierarchy, names: [Text]) -> List<Concept> fails Problem {
   claim succeeds == every name in names { hierarchy.names.has(name) }
   claim if fails problem { blames_first_unknown(hierarchy, names, problem) }
-  claim if succeeds { is_tag_set(hierarchy, result) }
+  claim if succeeds {
+    is_tag_set(hierarchy, result) and has_none_implied(hierarchy, result)
+  }
+
   claim if succeeds {
     every tag: Concept {
       result.has(tag) == is_most_specific(hierarchy, numbered(hierarchy, names), tag)

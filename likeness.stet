@@ -12,7 +12,8 @@ part matching, ranking, resemblance, lookalikes, laws
 
 import ./ancestry {
   add_ancestors, adds_nothing, ancestors, are_known, blames_first_unknown, concept_named,
-  falls_further, falls_under, is_closed, is_tag_set, is_under, numbered, same_tag_set, tag_set,
+  falls_further, falls_under, has_none_implied, is_closed, is_most_specific, is_tag_set, is_under,
+  numbered, same_tag_set, tag_set,
 }
 import ./hierarchy as hierarchies { Concept, Hierarchy }
 import ./information {
@@ -60,6 +61,8 @@ pub type Taxonomy {
 }
   claim @item_tags.size == @item_names.size and @counts.size == @hierarchy.parents.size
   claim every tags in @item_tags { is_tag_set(@hierarchy, tags) }
+  // No implied tag is stored, so taking a tag off never uncovers another.
+  claim every tags in @item_tags { has_none_implied(@hierarchy, tags) }
   // An item counts once toward each category that it falls beneath, however many routes lead there.
   claim every concept, count in @counts {
     count == @item_tags.count(tags => falls_under(@hierarchy, tags, concept))
