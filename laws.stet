@@ -144,6 +144,26 @@ spec fn Taxonomy.was_given(self, items: [Listing]) -> Bool {
   }
 }
 
+// A correction that's accepted really stops the item counting toward that tag. Any other count that
+// changes is of a category above the tag, and falls by just that one item.
+pub proof fn removing_lowers_just_its_own_counts(
+  taxonomy: Taxonomy,
+  item: Text,
+  tag: Text,
+  category: Text,
+) {
+  spec names = taxonomy.hierarchy.names
+  spec is_above = names.position(tag) is some(low)
+    and names.position(category) is some(high)
+    and is_under(taxonomy.hierarchy, low, high)
+
+  claim if after_removing(taxonomy, item, tag) returns corrected
+      and taxonomy.count(category) returns before
+      and corrected.count(category) returns after {
+    if after == before { category != tag } else { after == before - 1 and is_above }
+  }
+}
+
 // Adding query tags that are repeated or already implied leaves the ranking as it was.
 pub proof fn rank_ignores_implied_tags(
   taxonomy: Taxonomy,
