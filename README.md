@@ -48,6 +48,7 @@ demo/main.stet is a longer example, which takes its query from the command line.
 |-|-|
 | `Taxonomy.new(categories)` | Takes the hierarchy, in any order. It may have several roots. |
 | `add(item, tags)` | Adds an item. Later scores take it into account. |
+| `remove_tag(item, tag)` | Takes one tag off an item. Later scores take that into account. |
 | `rank(query, limit)` | Returns the best items, each with its score and a match for each query tag. |
 | `compare(query, tags)` | Returns the same score and matches for any set of tags. |
 | `rank_by_resemblance(query, limit, least)` | Returns the items that most resemble the query, each with its whole resemblance. |
@@ -60,8 +61,8 @@ demo/main.stet is a longer example, which takes its query from the command line.
 | `item_count()` | Says how many items there are. |
 
 Bad input fails with a `Problem` that names the culprit: `:cycle`, `:duplicate_category`,
-`:unknown_parent`, `:duplicate_item`, `:unknown_item`, `:unknown_tag` or `:bad_least`. The last is
-for a `least` that isn't a number from 0 to 1.
+`:unknown_parent`, `:duplicate_item`, `:unknown_item`, `:unknown_tag`, `:not_tagged` or
+`:bad_least`. The last is for a `least` that isn't a number from 0 to 1.
 
 ## Which ranking to use
 - Use `rank` to find items that **have** what you ask for, whatever else they have. An item's other
@@ -94,6 +95,30 @@ Zoo is most like Lady
 ```
 In a hit's `resemblance`, the `first` side is the query and the `second` is the item.
 
+## Taking a tag off an item
+Say that Zoo has no spaniel after all. Without it spaniels are rarer, so Lady's score rises:
+```stet
+  pets.remove_tag("Zoo", "spaniel")
+
+  for hit in pets.rank(["spaniel"], 2) {
+    Console.print("{hit.item} scores {hit.score.to_fixed(2)}")
+  }
+```
+```text
+Lady scores 1.32
+Moby scores 0.32
+```
+- Every later answer is that of a new catalog with the same items, added in the same order, each
+  with the tags that it now has.
+- The item keeps its name, its other tags and its place in the order. If that was its last tag, it
+  stays, like an item that was added with none. A tag that was listed twice goes in one call.
+- An unknown tag is refused by `:unknown_tag`. Failing that, an unknown item is refused by
+  `:unknown_item`, and then a tag that the item isn't tagged with by `:not_tagged(item, tag)`. A
+  call that's refused changes nothing.
+- **An implied tag isn't one of the item's tags, even if you listed it.** An item that was added
+  with (spaniel, dog) is the same as one that was added with (spaniel). Taking dog off it is
+  refused, and taking spaniel off leaves it with no tags, so it's no longer a dog.
+
 ## How it scores
 - **A category** is worth log2((items + 1) / (items beneath it + 1)) bits. That's 0 if it has every
   item, and there's no fixed top, so only compare scores from the same catalog.
@@ -118,11 +143,13 @@ In a hit's `resemblance`, the `first` side is the query and the `second` is the 
 `add`, `compare` and `resemblance` take time in proportion to their tags and the categories and
 links above them. `rank` passes over the whole hierarchy and every item once for each query tag, so
 a query with thousands of tags is slow. The rankings by resemblance do that too, and take one more
-pass. So `items_like` is slow for an item with thousands of tags.
+pass. So `items_like` is slow for an item with thousands of tags. `remove_tag` costs about what
+adding that item did, however many items there are.
 
 With 50,000 categories and a million items of five tags, adding an item took about 8 µs, and the
 best ten for five tags took 0.09 s. Each further hit took about 4 µs. By resemblance, the best ten
-took 0.12 s, and each further hit about 8 µs. The whole run took 350 MB (test/scale.stet).
+took 0.12 s, and each further hit about 8 µs. Taking a tag off each of a thousand items took 6 ms in
+all. The whole run took 350 MB (test/scale.stet).
 
 ## What's proved
 These hold for every call that doesn't panic, and the last section says when one can.
@@ -132,12 +159,22 @@ These hold for every call that doesn't panic, and the last section says when one
   accepted has just the categories and links that were given.
 - A hierarchy is only refused for a fault that it really has, so a sound one never is. For a cycle,
   that rests on a check at run time (see below).
-- `add` refuses just a name that's in use or an unknown tag, and then changes nothing. The other
-  calls refuse just an unknown tag, an unknown item or a least that isn't from 0 to 1, whatever the
-  limit. A refusal names that item or the first unknown tag, and only otherwise the least.
+- `add` refuses just a name that's in use or an unknown tag, and then changes nothing. The calls
+  that only read refuse just an unknown tag, an unknown item or a least that isn't from 0 to 1,
+  whatever the limit. A refusal names that item or the first unknown tag, and only otherwise the
+  least.
 - A category's count is the number of items beneath it, each counted once.
 - Adding a tag that's repeated or implied changes nothing in what `add` accepts and stores, or in
   what `compare`, `rank`, `resemblance` and `rank_by_resemblance` return.
+
+**Taking a tag off**
+- `remove_tag` refuses just an unknown tag, an unknown item or a tag that the item isn't tagged
+  with. It names the first of those that applies, and changes nothing.
+- Otherwise it takes just that tag off just that item, and every item keeps its name and its place.
+- The catalog is then the same as a new one with the same items, added in the same order, each with
+  the tags that it now has.
+- The tag's count falls by one. Any other count that changes is of a category above the tag, and
+  also falls by one.
 
 **Scores**
 - `information` returns the worth of a category's count, by the same whole-number logarithm as
@@ -179,6 +216,8 @@ These hold for every call that doesn't panic, and the last section says when one
   (tests/growth.tests). The rankings are only tried there with one or two query tags.
 - That on the million items, the best ten by resemblance for five tags take at most three times as
   long as `rank`'s (test/scale.stet).
+- That a thousand calls of `remove_tag` on the million items take under a quarter of a second
+  (test/scale.stet).
 - The limit on a resemblance's rounding. It follows from the logarithm's eight places, and is tried
   on tags that nearly all of a million items have (test/scale.stet).
 - That the graph library's search doesn't panic or report a false cycle. It's tried on every graph
@@ -188,8 +227,8 @@ These hold for every call that doesn't panic, and the last section says when one
 - That a set of fewer than 2^28 tags can't overflow its total.
 - The wording of a `Problem`.
 
-tests/model.tests also compares counts, scores, matches, resemblances and rankings with a slow,
-plain model.
+tests/model.tests also compares counts, scores, matches, resemblances, rankings and taking tags off
+with a slow, plain model.
 
 ## What's checked at run time
 It's proved that every call in the table ends, and that no index or sum in the package's own code
