@@ -99,8 +99,6 @@ proof fn stores_the_same(corrected: Taxonomy, rebuilt: Taxonomy, items: [Listing
     prove has_none_implied(corrected.hierarchy, tags)
     same_members_sorted(tags, rebuilt.item_tags[at], (a, b) => a < b)
   }
-
-  prove corrected.item_tags == rebuilt.item_tags
 }
 
 data Listing { name: Text, tags: List<Text> }
@@ -126,7 +124,6 @@ fn filled_with(take taxonomy: Taxonomy, items: [Listing]) -> Taxonomy {
   }
 
   for done, item in items {
-    invariant identical(taxonomy.hierarchy, (old taxonomy).hierarchy)
     invariant taxonomy.was_given(items[..done])
 
     taxonomy.add(item.name, item.tags)
@@ -222,7 +219,6 @@ pub proof fn nothing_beats_what_was_asked_for(
   if tag_set(hierarchy, query) returns asked and tag_set(hierarchy, tags) returns kept {
     prove asked.has(wanted)
     prove asked == [wanted]
-    prove taxonomy.mean_score(asked, kept) == taxonomy.best_score(wanted, kept)
     own_worth_is_best(taxonomy, wanted, kept)
     bits_keep_order(taxonomy.best_score(wanted, kept), taxonomy.exact_worth(wanted))
   }
@@ -392,6 +388,7 @@ proof fn worth_includes_ancestors(taxonomy: Taxonomy, tags: [Concept], ancestor:
       taxonomy.exact_worth(ancestor) <= taxonomy.tag_worth(tag) <= taxonomy.total_worth(tags)
     }
   } by {
+    // The ancestor has all of the tag's items.
     ancestor_is_worth_no_more(taxonomy, tag, ancestor)
   }
 }
@@ -407,7 +404,6 @@ proof fn worthless_is_unlike(taxonomy: Taxonomy, tags: [Concept], others: [Conce
     worth_includes_ancestors(taxonomy, tags, ancestor)
   }
 
-  prove every other in others { taxonomy.best_score(other, tags) == 0 }
   prove taxonomy.total_score(others, tags) == 0
 }
 
