@@ -152,33 +152,40 @@ took 0.12 s, and each further hit about 8 µs. Taking a tag off each of a thousa
 all. The whole run took 350 MB (test/scale.stet).
 
 ## What's proved
-These hold for every call that doesn't panic, and the last section says when one can.
+These hold for every call that doesn't panic, and the last section says when one can. Two things
+apply to them all:
+- An item's tags, or a query's, are those that are left once the implied ones are dropped.
+- Scores, and so every order and tie, come from a rounded logarithm. That it's close to the true
+  one is only tested.
 
 **Hierarchies and items**
 - A hierarchy with a cycle, a repeated category or an unknown parent is never accepted. One that's
   accepted has just the categories and links that were given.
 - A hierarchy is only refused for a fault that it really has, so a sound one never is. For a cycle,
   that rests on a check at run time (see below).
-- `add` refuses just a name that's in use or an unknown tag, and then changes nothing. The calls
-  that only read refuse just an unknown tag, an unknown item or a least that isn't from 0 to 1,
-  whatever the limit. A refusal names that item or the first unknown tag, and only otherwise the
-  least.
-- A category's count is the number of items beneath it, each counted once.
+- `add` refuses just a name that's in use or an unknown tag, and then changes nothing.
+- The calls that only read refuse just an unknown tag, an unknown item or a least that isn't from 0
+  to 1, even with a limit of 0.
+- A refusal names its culprit. Of several unknown tags it names the first, and it only names a bad
+  least if nothing else is wrong.
+- A category's count is the number of items at or beneath it, each counted once.
 - Adding a tag that's repeated or implied changes nothing in what `add` accepts and stores, or in
   what `compare`, `rank`, `resemblance` and `rank_by_resemblance` return.
 
 **Taking a tag off**
 - `remove_tag` refuses just an unknown tag, an unknown item or a tag that the item isn't tagged
   with. It names the first of those that applies, and changes nothing.
-- Otherwise it takes just that tag off just that item, and every item keeps its name and its place.
+- Otherwise it takes that tag off that item alone, and every item keeps its name and its place.
+- The item keeps its other tags, **apart from any implied ones that you listed,** which `add` never
+  stored. So an item that was added with (spaniel, dog) is no longer a dog once spaniel is off.
 - The catalog is then the same as a new one with the same items, added in the same order, each with
-  the tags that it now has.
+  the tags that it kept.
 - The tag's count falls by one. Any other count that changes is of a category above the tag, and
   also falls by one.
 
 **Scores**
-- `information` returns the worth of a category's count, by the same whole-number logarithm as
-  every other score. A rarer category is never worth less, and none is worth less than 0.
+- `information` returns what a category is worth, which is the same in every other score. A rarer
+  category is never worth less, and none is worth less than 0.
 - No concept is more similar to another than to itself, and two concepts score the same either way
   round. They never score less than 0, and score just 0 if they share no ancestor.
 - When `compare` is asked for one tag, anything at or beneath that tag scores its `information`, and
@@ -188,15 +195,16 @@ These hold for every call that doesn't panic, and the last section says when one
 - The ancestor in a match is shared by the tag and its partner, and no other tag of the item shares
   a rarer one. `common_ancestor` follows the same rule.
 - Of equally rare ancestors the deepest is shown, and then the first by name. The partner is chosen
-  the same way among the tags beneath that ancestor, and the matches are listed in that order.
+  the same way among the tags beneath that ancestor. Matches are listed deepest tag first, and then
+  by name.
 - `rank` returns items best first, each once and with its own score and matches. Those with equal
   scores are in the order in which they were added.
 - An item is only a hit if it shares an ancestor with the query, and then it's only left out if
   `limit` others rank above it.
 
 **Resemblance**
-- Coverages and resemblances follow the formulas above, in floats, from the whole-number scores.
-  Each side's matches follow the same rules as `compare`'s.
+- Coverages and resemblances follow the formulas in "How it scores". Each side's matches follow the
+  same rules as `compare`'s.
 - A resemblance is from 0 to 1, and exactly the same either way round. No set resembles another more
   than itself, and a set with any tag that's worth anything resembles itself by exactly 1.
 - `rank_by_resemblance` and `items_like` return items best first, each once and with its own
@@ -207,9 +215,9 @@ These hold for every call that doesn't panic, and the last section says when one
   hit.
 
 ## What's only tested
-- That the whole-number logarithm, once it's turned into a float, matches the formula to eight
-  decimal places, and that one more item always lowers a category's worth. Both are tried on every
-  count in a catalog of a hundred million items (test/logarithm.stet).
+- That the rounded logarithm matches the formula to eight decimal places, and that of two
+  categories, the one with more items is always worth less. Both are tried on every count in a
+  catalog of a hundred million items (test/logarithm.stet).
 - That in a search for one tag, an item beneath it scores strictly more than one that's only related
   to it.
 - That time and memory grow as "What it costs" says, in six shapes of hierarchy
