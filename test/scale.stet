@@ -1,6 +1,6 @@
 // Runs the package on large and awkward hierarchies, checks its answers and prints its times.
 
-import likeness { Category, Taxonomy }
+import likeness { Category, Lookalike, Problem, Taxonomy }
 import random
 
 data Wrong { what: Text }
@@ -16,16 +16,43 @@ fn timed<T, E>(what: Str, work: fn() -> T fails E) -> T fails E {
   answer
 }
 
-// The fastest of five runs, since a busy machine only ever adds time.
-fn fastest_time<T, E>(work: fn() -> T fails E) -> Duration fails E {
-  times = List.filled_by(5, _ => {
-    start = Clock.monotonic()
-    _ = work()
-    Clock.monotonic() - start
-  })
-
-  times.sorted()[0]
+fn time_of<T, E>(work: fn() -> T fails E) -> Duration fails E {
+  start = Clock.monotonic()
+  _ = work()
+  Clock.monotonic() - start
 }
+
+// Checks that `ranking` takes no longer than is allowed, given the time of `rank`'s best ten for
+// the query. They take turns and the fastest runs count, since a busy machine only ever adds time.
+fn check_time(
+  taxonomy: Taxonomy,
+  query: [Text],
+  what: Str,
+  allowed: fn(Duration) -> Duration,
+  ranking: fn() -> List<Lookalike> fails Problem,
+) {
+  var one_way = forever, both_ways = forever
+  for _ in 0..5 {
+    one_way = min(one_way, time_of(() => taxonomy.rank(query, 10)))
+    both_ways = min(both_ways, time_of(ranking))
+  }
+
+  times = "{what}: {both_ways.micros()} µs, against {one_way.micros()} µs one way"
+  Console.print(times)
+  check(both_ways <= allowed(one_way), times)
+}
+
+fn check_query_time(taxonomy: Taxonomy, query: [Text], allowed: fn(Duration) -> Duration) {
+  what = "resembling {query.size.with_noun("tag", "tags")} {query.first_items(1)}"
+  check_time(taxonomy, query, what, allowed, () => taxonomy.rank_by_resemblance(query, 10, 0.0))
+}
+
+fn check_item_time(taxonomy: Taxonomy, item: Str, tags: [Text], allowed: fn(Duration) -> Duration) {
+  what = "like an item of {tags.size.with_noun("tag", "tags")} {tags.first_items(1)}"
+  check_time(taxonomy, tags, what, allowed, () => taxonomy.items_like(item, 10, 0.0))
+}
+
+fn three_times(one_way: Duration) -> Duration { one_way * 3 }
 
 // About the size and shape of a large ontology, where a third of the categories have two parents.
 fn large_catalog() {
@@ -62,9 +89,7 @@ fn large_catalog() {
   more = timed("the closest 100,000", () => taxonomy.rank_by_resemblance(query, 100_000, 0.0))
   check(more[..10] == closest, "a longer ranking by resemblance's start")
 
-  one_way = fastest_time(() => taxonomy.rank(query, 10))
-  both_ways = fastest_time(() => taxonomy.rank_by_resemblance(query, 10, 0.0))
-  check(both_ways <= one_way * 3, "the time that a ranking by resemblance takes")
+  for size in [0, 1, 5] { check_query_time(taxonomy, query[..size], three_times) }
 
   like = timed("the ten most like an item", () => taxonomy.items_like("exact", 10, 0.0))
   check(like == more[1..11], "the items like an item")
@@ -74,6 +99,9 @@ fn large_catalog() {
   check(comparison.matches.all(each => each.via?.partner == each.tag), "a set against itself")
   resemblance = timed("the same, both ways", () => taxonomy.resemblance(all, all))
   check(resemblance.score == 1.0, "a set's resemblance to itself")
+
+  taxonomy.add("blank", [])
+  check_item_time(taxonomy, "blank", [], three_times)
 
   correct_items(edit taxonomy, mistagged)
 }
