@@ -52,6 +52,27 @@ fn check_item_time(taxonomy: Taxonomy, item: Str, tags: [Text], allowed: fn(Dura
   check_time(taxonomy, tags, what, allowed, () => taxonomy.items_like(item, 10, 0.0))
 }
 
+// Tries queries of each size, from just the root to the narrowest categories, since the earlier a
+// category is, the broader it tends to be. Each is also added as an item, to find those like it.
+fn check_drawn_queries(
+  edit taxonomy: Taxonomy,
+  categories: [Category],
+  sizes: [Size],
+  allowed: fn(Duration) -> Duration,
+) {
+  var rng = random.new(2)
+  for size in sizes {
+    for among in [1, 10, 100, categories.size] {
+      query = List.filled_by(size, _ => copy categories[rng.below(among)].name)
+      check_query_time(taxonomy, query, allowed)
+
+      item = "{size} among {among}"
+      taxonomy.add(item, query)
+      check_item_time(taxonomy, item, query, allowed)
+    }
+  }
+}
+
 fn three_times(one_way: Duration) -> Duration { one_way * 3 }
 
 // About the size and shape of a large ontology, where a third of the categories have two parents.
@@ -102,6 +123,7 @@ fn large_catalog() {
 
   taxonomy.add("blank", [])
   check_item_time(taxonomy, "blank", [], three_times)
+  check_drawn_queries(edit taxonomy, categories, [1, 2], three_times)
 
   correct_items(edit taxonomy, mistagged)
 }
