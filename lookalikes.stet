@@ -17,7 +17,10 @@ fn Taxonomy.lookalikes(self, search: Search) -> List<Lookalike> {
   proved require is_tag_set(@hierarchy, search.query)
   claim @are_lookalikes(search, result)
 
+  // Nothing shares an ancestor with no tags, so the passes below would find no hit.
   query = search.query
+  if query.is_empty() { return [] }
+
   back = @pairings(List.filled_by(@counts.size, concept => concept), query)
   items = @closest_items(search, back)
   by_tag = query.map(tag => @pairings_with_items(tag, items))
