@@ -49,21 +49,18 @@ fn Taxonomy.closest_items(self, search: Search, back: Pairings) -> List<Int> {
   claim @are_closest_items(search, result)
 
   var contenders = @contenders(search, back)
-
-  // Floats from 0 up are in the same order as their bits, which sort faster.
-  contenders.sort_by_int(contender => -Int(contender.score.bits()))
-
-  // The sort is stable, so items that tie stay in the order in which they were added.
-  prove every j in 0..contenders.size {
-    every i in 0..j {
-      @is_closer(search.query, contenders[i].item, contenders[j].item)
-    }
-  }
-
+  sort_closest_first(edit contenders)
   contenders.first_items(search.limit).map(contender => contender.item)
 }
 
-// Returns the items that may be hits, in the order in which they were added.
+// The sort is stable, so items that tie stay in the order in which they were added.
+fn sort_closest_first(edit contenders: List<Contender>) {
+  // Floats from 0 up are in the same order as their bits, which sort faster.
+  contenders.sort_by_int(contender => -Int(contender.score.bits()))
+}
+
+// Returns the items that may be hits. Sorting every item would take longer than scoring it, so the
+// list is cut back to the limit whenever it grows to more than twice that.
 fn Taxonomy.contenders(self, search: Search, back: Pairings) -> List<Contender> {
   proved require are_known(@hierarchy, search.query) and @pairs_everything(search.query, back)
   claim @are_contenders(search, @item_tags.size, result)
@@ -73,7 +70,7 @@ fn Taxonomy.contenders(self, search: Search, back: Pairings) -> List<Contender> 
   scores = @best_scores(search.query, back, worths)
   query_worth = total_of(worths, search.query)
   proof totals_are_exact(self, search.query, search.query, scores, worths)
-  var contenders = List<Contender>()
+  var contenders = List<Contender>(), best_dropped = -1.0
   for item, total in @totals(search.query) {
     invariant @are_contenders(search, item, contenders)
 
@@ -87,7 +84,14 @@ fn Taxonomy.contenders(self, search: Search, back: Pairings) -> List<Contender> 
     score =
       midway(coverage(total, query_worth), coverage(total_of(scores, tags), total_of(worths, tags)))
 
-    if score >= search.least { contenders.push(Contender { item, score }) }
+    // An item that only ties with one that was dropped comes after it.
+    if score < search.least or score <= best_dropped { continue }
+    contenders.push(Contender { item, score })
+    if contenders.size > 2 * search.limit {
+      sort_closest_first(edit contenders)
+      best_dropped = contenders[search.limit].score
+      contenders.truncate(search.limit)
+    }
   }
 
   contenders
@@ -171,6 +175,8 @@ spec fn Taxonomy.item_resemblance(self, query: [Concept], item: Int) -> F64 {
   if 0 <= item < @item_tags.size { @exact_resemblance(query, @item_tags[item]) } else { 0.0 }
 }
 
+// Of the first `size` items, one that qualifies is only dropped if the list is full of closer ones.
+// Those that tie are in the order in which they were added.
 spec fn Taxonomy.are_contenders(self, search: Search, size: Int, contenders: [Contender]) -> Bool {
   (every each in contenders {
     each.item < size
@@ -178,13 +184,20 @@ spec fn Taxonomy.are_contenders(self, search: Search, size: Int, contenders: [Co
       and identical(each.score, @item_resemblance(search.query, each.item))
   })
     and (every j in 0..contenders.size {
-      every i in 0..j { contenders[i].item < contenders[j].item }
+      every i in 0..j {
+        contenders[i].score != contenders[j].score or contenders[i].item < contenders[j].item
+      }
     })
     and every item in 0..size {
-      if @qualifies(search, item) {
-        any each in contenders { each.item == item }
+      if @is_dropped(search, contenders, item) {
+        contenders.size >= search.limit
+          and every each in contenders { @is_closer(search.query, each.item, item) }
       }
     }
+}
+
+spec fn Taxonomy.is_dropped(self, search: Search, contenders: [Contender], item: Int) -> Bool {
+  @qualifies(search, item) and every each in contenders { each.item != item }
 }
 
 spec fn Taxonomy.are_worths(self, worths: [Score]) -> Bool {
