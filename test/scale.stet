@@ -75,15 +75,20 @@ fn check_drawn_queries(
 
 fn three_times(one_way: Duration) -> Duration { one_way * 3 }
 
-// About the size and shape of a large ontology, where a third of the categories have two parents.
-fn large_catalog() {
-  (category_count, item_count) = (50_000, 1_000_000)
-  var rng = random.new(1)
-  categories = List.filled_by(category_count, at => {
+fn four_times_or_a_millisecond(one_way: Duration) -> Duration { max(one_way * 4, 1ms) }
+
+// About the shape of a large ontology, where a third of the categories have two parents.
+fn drawn_categories(count: Size, edit rng: random.Rng) -> List<Category> {
+  List.filled_by(count, at => {
     parent_count = if at == 0 { 0 } else if at % 3 == 0 { 2 } else { 1 }
     Category { name: "c{at}", parents: List.filled_by(parent_count, _ => "c{rng.below(at)}") }
   })
+}
 
+fn large_catalog() {
+  (category_count, item_count) = (50_000, 1_000_000)
+  var rng = random.new(1)
+  categories = drawn_categories(category_count, edit rng)
   var taxonomy = timed("50,000 categories", () => Taxonomy.new(categories))
   query = List.filled_by(5, at => "c{category_count - 1 - at}")
   var mistagged = List<(Text, List<Text>)>()
@@ -146,6 +151,23 @@ fn correct_items(edit taxonomy: Taxonomy, items: [(Text, List<Text>)]) {
   check(taxonomy.count("c0") == tagged - items.size, "the root's count after the corrections")
 }
 
+// With so few items, a ranking's time nearly all goes on the hierarchy.
+fn large_vocabulary(category_count: Size) {
+  var rng = random.new(1)
+  categories = drawn_categories(category_count, edit rng)
+  var taxonomy = Taxonomy.new(categories)
+  timed("{category_count.with_commas()} categories, and 3,000 items of 14 tags", () => {
+    for item in 0..3_000 {
+      taxonomy.add("i{item}", List.filled_by(14, _ => "c{rng.below(category_count)}"))
+    }
+  })
+
+  for size in [1, 2, 5, 0] {
+    query = categories.last_items(size).map(category => category.name)
+    check_query_time(taxonomy, query, four_times_or_a_millisecond)
+  }
+}
+
 // Each of a level's two categories has both of the level above as parents, so the number of routes
 // doubles 100,000 times.
 fn deep_ladder() {
@@ -200,6 +222,8 @@ fn nearly_universal_tags() {
 }
 
 fn main() {
+  large_vocabulary(50_000)
+  large_vocabulary(350_000)
   large_catalog()
   deep_ladder()
   nearly_universal_tags()
