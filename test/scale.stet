@@ -152,7 +152,7 @@ fn correct_items(edit taxonomy: Taxonomy, items: [(Text, List<Text>)]) {
 }
 
 // With so few items, a ranking's time nearly all goes on the hierarchy.
-fn large_vocabulary(category_count: Size) {
+fn large_vocabulary(category_count: Size, sizes: [Size]) {
   var rng = random.new(1)
   categories = drawn_categories(category_count, edit rng)
   var taxonomy = Taxonomy.new(categories)
@@ -166,6 +166,8 @@ fn large_vocabulary(category_count: Size) {
     query = categories.last_items(size).map(category => category.name)
     check_query_time(taxonomy, query, four_times_or_a_millisecond)
   }
+
+  check_drawn_queries(edit taxonomy, categories, sizes, four_times_or_a_millisecond)
 }
 
 // Each of a level's two categories has both of the level above as parents, so the number of routes
@@ -222,8 +224,8 @@ fn nearly_universal_tags() {
 }
 
 fn main() {
-  large_vocabulary(50_000)
-  large_vocabulary(350_000)
+  large_vocabulary(50_000, [1, 2, 14, 50])
+  large_vocabulary(350_000, [1, 3])
   large_catalog()
   deep_ladder()
   nearly_universal_tags()
