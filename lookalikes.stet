@@ -1,5 +1,6 @@
 // Finds the items that most resemble a query. The query's side costs what it does in `rank`. The
-// items' sides all come from one more pass over the hierarchy, and one over the items' tags.
+// items' sides all come from two more passes over the hierarchy, and one over the items' tags.
+// Those only work out scores, and partners are found for just the items that are chosen.
 
 part of likeness
 
@@ -21,9 +22,9 @@ fn Taxonomy.lookalikes(self, search: Search) -> List<Lookalike> {
   query = search.query
   if query.is_empty() { return [] }
 
-  back = @pairings(List.filled_by(@counts.size, concept => concept), query)
-  items = @closest_items(search, back)
+  items = @closest_items(search)
   by_tag = query.map(tag => @pairings_with_items(tag, items))
+  back = @pairings(@tags_of(items), query)
   var hits = List<Lookalike>()
   for done, item in items {
     invariant hits.size == done
@@ -43,12 +44,11 @@ fn Taxonomy.lookalikes(self, search: Search) -> List<Lookalike> {
   hits
 }
 
-// `back` has every category's best pairing with the query.
-fn Taxonomy.closest_items(self, search: Search, back: Pairings) -> List<Int> {
-  proved require are_known(@hierarchy, search.query) and @pairs_everything(search.query, back)
+fn Taxonomy.closest_items(self, search: Search) -> List<Int> {
+  proved require are_known(@hierarchy, search.query)
   claim @are_closest_items(search, result)
 
-  var contenders = @contenders(search, back)
+  var contenders = @contenders(search)
   sort_closest_first(edit contenders)
   contenders.first_items(search.limit).map(contender => contender.item)
 }
@@ -61,13 +61,11 @@ fn sort_closest_first(edit contenders: List<Contender>) {
 
 // Returns the items that may be hits. Sorting every item would take longer than scoring it, so the
 // list is cut back to the limit whenever it grows to more than twice that.
-fn Taxonomy.contenders(self, search: Search, back: Pairings) -> List<Contender> {
-  proved require are_known(@hierarchy, search.query) and @pairs_everything(search.query, back)
+fn Taxonomy.contenders(self, search: Search) -> List<Contender> {
+  proved require are_known(@hierarchy, search.query)
   claim @are_contenders(search, @item_tags.size, result)
 
-  // A logarithm is too slow to work out again for each item.
-  worths = List.filled_by(@counts.size, concept => @worth(concept))
-  scores = @best_scores(search.query, back, worths)
+  (scores, worths) = (@best_scores(search.query), @worths())
   query_worth = total_of(worths, search.query)
   proof totals_are_exact(self, search.query, search.query, scores, worths)
   var contenders = List<Contender>(), best_dropped = -1.0
@@ -98,21 +96,27 @@ fn Taxonomy.contenders(self, search: Search, back: Pairings) -> List<Contender> 
 }
 
 // For each category, the score of its best match among the query's tags.
-fn Taxonomy.best_scores(self, query: [Concept], back: Pairings, worths: [Score]) -> List<Score> {
-  proved require @pairs_everything(query, back) and @are_worths(worths)
+fn Taxonomy.best_scores(self, query: [Concept]) -> List<Int> {
+  proved require are_known(@hierarchy, query)
   claim @are_best_scores(query, result)
 
-  var scores = List<Score>()
-  for concept in 0..@counts.size {
-    pairing = back[concept]
-    proof rarest_is_best(self, concept, query, pairing)
-    scores.push(if pairing is some(found) { worths[found.ancestor] } else { 0 })
-  }
+  var scores = @scores_against(query)
+  for edit score in scores { score = max(score, 0) }
 
   scores
 }
 
-fn total_of(scores: [Score], concepts: [Concept]) -> Int {
+// What each category is worth. A logarithm is slow, so categories with the same count share one.
+fn Taxonomy.worths(self) -> List<Int> {
+  claim @are_worths(result)
+
+  var by_count = Map<ItemCount, Int>()
+  List.filled_by(@counts.size, concept => {
+    by_count.get_or_insert_by(@counts[concept], () => @worth(concept))
+  })
+}
+
+fn total_of(scores: [Int], concepts: [Concept]) -> Int {
   proved require every concept in concepts { 0 <= concept < scores.size }
   claim result == sum_at(scores, concepts)
 
@@ -126,12 +130,6 @@ fn total_of(scores: [Score], concepts: [Concept]) -> Int {
 
 spec fn blames_least(least: F64, refusal: Problem) -> Bool {
   refusal is :bad_least(culprit) and identical(culprit, least)
-}
-
-spec fn Taxonomy.pairs_everything(self, query: [Concept], back: Pairings) -> Bool {
-  every concept in 0..@counts.size {
-    back.has(concept) and @is_best_pairing(concept, query, back[concept])
-  }
 }
 
 spec fn Taxonomy.are_lookalikes(self, search: Search, hits: [Lookalike]) -> Bool {
@@ -200,27 +198,27 @@ spec fn Taxonomy.is_dropped(self, search: Search, contenders: [Contender], item:
   @qualifies(search, item) and every each in contenders { each.item != item }
 }
 
-spec fn Taxonomy.are_worths(self, worths: [Score]) -> Bool {
+spec fn Taxonomy.are_worths(self, worths: [Int]) -> Bool {
   worths.size == @counts.size and every concept, worth in worths { worth == @exact_worth(concept) }
 }
 
-spec fn Taxonomy.are_best_scores(self, query: [Concept], scores: [Score]) -> Bool {
+spec fn Taxonomy.are_best_scores(self, query: [Concept], scores: [Int]) -> Bool {
   scores.size == @counts.size
     and every concept, score in scores { score == @best_score(concept, query) }
 }
 
-spec fn sum_at(scores: [Score], concepts: [Concept]) -> Int {
+spec fn sum_at(scores: [Int], concepts: [Concept]) -> Int {
   concepts.sum(concept => score_at(scores, concept))
 }
 
-spec fn score_at(scores: [Score], concept: Int) -> Int { scores.get(concept) else 0 }
+spec fn score_at(scores: [Int], concept: Int) -> Int { scores.get(concept) else 0 }
 
 proof fn totals_are_exact(
   taxonomy: Taxonomy,
   tags: [Concept],
   query: [Concept],
-  scores: [Score],
-  worths: [Score],
+  scores: [Int],
+  worths: [Int],
 ) {
   require are_known(taxonomy.hierarchy, tags)
   require taxonomy.are_best_scores(query, scores) and taxonomy.are_worths(worths)

@@ -36,6 +36,17 @@ fn Taxonomy.pairings_with_items(self, tag: Concept, items: [Int]) -> List<Pairin
   claim result.size == items.size
   claim every at, item in items { @is_best_pairing(tag, @item_tags[item], result[at]) }
 
+  turned = @pairings(@tags_of(items), [tag])
+  items.map(item => @pair_with_item(tag, @item_tags[item], turned))
+}
+
+fn Taxonomy.tags_of(self, items: [Int]) -> List<Concept> {
+  proved require every item in items { 0 <= item < @item_tags.size }
+  claim are_known(@hierarchy, result)
+  claim every item in items {
+    every own in @item_tags[item] { result.has(own) }
+  }
+
   var their_tags = List<Concept>()
   for done, item in items {
     invariant are_known(@hierarchy, their_tags)
@@ -46,8 +57,7 @@ fn Taxonomy.pairings_with_items(self, tag: Concept, items: [Int]) -> List<Pairin
     their_tags.extend(@item_tags[item])
   }
 
-  turned = @pairings(their_tags, [tag])
-  items.map(item => @pair_with_item(tag, @item_tags[item], turned))
+  their_tags
 }
 
 // `turned` has the pairing of each of the item's tags with the query tag.
@@ -111,7 +121,7 @@ fn Taxonomy.add_scores(self, tag: Concept, edit totals: List<Int>) {
   claim totals.size == old totals.size
   claim every item, total in totals { total == @total_with(tag, item, (old totals)[item]) }
 
-  scores = @scores_against(tag)
+  scores = @scores_against([tag])
   for item, tags in @item_tags {
     best = highest(scores, tags)
     proof best_of_tags(self, tag, tags, scores, best)
@@ -119,24 +129,23 @@ fn Taxonomy.add_scores(self, tag: Concept, edit totals: List<Int>) {
   }
 }
 
-// For each concept, the score of the best ancestor that it shares with `tag`. That's either the
+// For each concept, the score of the best ancestor that it shares with the tags. That's either the
 // concept itself or the best of a parent, and parents have higher numbers.
-fn Taxonomy.scores_against(self, tag: Concept) -> List<Int> {
-  proved require 0 <= tag < @counts.size
+fn Taxonomy.scores_against(self, tags: [Concept]) -> List<Int> {
+  proved require are_known(@hierarchy, tags)
   claim result.size == @counts.size
-  claim every concept, score in result { score == @best_among(tag, [concept], @counts.size) }
+  claim every concept, score in result { score == @best_among(concept, tags, @counts.size) }
 
-  above = ancestors(@hierarchy, [tag])
+  above = ancestors(@hierarchy, tags)
   var scores = List.filled(@counts.size, unrelated)
   for concept in reverse 0..@counts.size {
     invariant every done in concept..@counts.size {
-      scores[done] == @best_among(tag, [done], @counts.size)
+      scores[done] == @best_among(done, tags, @counts.size)
     }
 
     own = if above.has(concept) { @worth(concept) } else { unrelated }
     inherited = highest(scores, @hierarchy.parents[concept])
-    proof best_of_tags(self, tag, @hierarchy.parents[concept], scores, inherited)
-    proof own_or_inherited(self, tag, concept)
+    proof own_or_inherited(self, concept, tags, scores, inherited)
     scores[concept] = max(own, inherited)
   }
 
@@ -242,30 +251,35 @@ spec fn is_highest(scores: [Int], concepts: [Concept], best: Int) -> Bool {
 proof fn best_of_tags(taxonomy: Taxonomy, tag: Concept, tags: [Concept], scores: [Int], best: Int) {
   require is_highest(scores, tags, best)
   require every each in tags {
-    scores[each] == taxonomy.best_among(tag, [each], taxonomy.counts.size)
+    scores[each] == taxonomy.best_among(each, [tag], taxonomy.counts.size)
   }
 
   claim best == taxonomy.best_among(tag, tags, taxonomy.counts.size)
 }
 
-proof fn own_or_inherited(taxonomy: Taxonomy, tag: Concept, concept: Concept) {
+proof fn own_or_inherited(
+  taxonomy: Taxonomy,
+  concept: Concept,
+  tags: [Concept],
+  scores: [Int],
+  inherited: Int,
+) {
   require 0 <= concept < taxonomy.counts.size
 
   spec size = taxonomy.counts.size
   spec parents = taxonomy.hierarchy.parents[concept]
-  spec own = if is_under(taxonomy.hierarchy, tag, concept) {
-    taxonomy.exact_worth(concept)
-  } else {
-    unrelated
-  }
+  spec is_above = falls_under(taxonomy.hierarchy, tags, concept)
 
-  claim taxonomy.best_among(tag, [concept], size)
-    == max(own, taxonomy.best_among(tag, parents, size))
+  require is_highest(scores, parents, inherited)
+  require every parent in parents { scores[parent] == taxonomy.best_among(parent, tags, size) }
+
+  claim taxonomy.best_among(concept, tags, size)
+    == max(if is_above { taxonomy.exact_worth(concept) } else { unrelated }, inherited)
 
   prove every ancestor in 0..size {
-    taxonomy.is_shared(tag, [concept], ancestor)
-      == (taxonomy.is_shared(tag, parents, ancestor)
-        or (ancestor == concept and is_under(taxonomy.hierarchy, tag, concept)))
+    taxonomy.is_shared(concept, tags, ancestor)
+      == ((ancestor == concept and is_above)
+        or any parent in parents { taxonomy.is_shared(parent, tags, ancestor) })
   }
 }
 
