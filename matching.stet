@@ -41,8 +41,9 @@ fn Taxonomy.matches_and_total(
 
     pairing = pairings[done]
     proof rarest_is_best(self, tag, tags, pairing)
-    total = plus(total, @score_of(pairing))
-    matches.push(@match_of(tag, pairing))
+    score = @score_of(pairing)
+    total = plus(total, score)
+    matches.push(@match_of(tag, pairing, score))
   }
 
   (matches, total)
@@ -58,7 +59,7 @@ fn mean(total: Int, tag_count: Size) -> Score {
   if tag_count == 0 { 0 } else { total / tag_count }
 }
 
-fn Taxonomy.match_of(self, tag: Concept, pairing: Pairing?) -> Match {
+fn Taxonomy.match_of(self, tag: Concept, pairing: Pairing?, score: Score) -> Match {
   proved require 0 <= tag < @counts.size
   proved require if pairing is some(found) { 0 <= found.partner <= found.ancestor < @counts.size }
 
@@ -67,7 +68,7 @@ fn Taxonomy.match_of(self, tag: Concept, pairing: Pairing?) -> Match {
     ancestor: @name_of(found.ancestor),
   })
 
-  Match { tag: @name_of(tag), score: in_bits(@score_of(pairing)), via }
+  Match { tag: @name_of(tag), score: in_bits(score), via }
 }
 
 fn Taxonomy.name_of(self, concept: Concept) -> Text {
