@@ -49,12 +49,18 @@ fn Taxonomy.closest_items(self, search: Search) -> List<Int> {
   claim @are_closest_items(search, result)
 
   var contenders = @contenders(search)
+  spec unsorted = contenders
   sort_closest_first(edit contenders)
+  proof closest_are_enough(self, search, @item_tags.size, unsorted, contenders)
   contenders.first_items(search.limit).map(contender => contender.item)
 }
 
 // The sort is stable, so items that tie stay in the order in which they were added.
 fn sort_closest_first(edit contenders: List<Contender>) {
+  proved require ties_are_in_order(contenders)
+  proved require every each in contenders { is_fraction(each.score) }
+  claim is_permutation(contenders, old contenders) and are_closest_first(contenders)
+
   // Floats from 0 up are in the same order as their bits, which sort faster.
   contenders.sort_by_int(contender => -Int(contender.score.bits()))
 }
@@ -71,6 +77,7 @@ fn Taxonomy.contenders(self, search: Search) -> List<Contender> {
   var contenders = List<Contender>(), best_dropped = -1.0
   for item, total in @totals(search.query) {
     invariant @are_contenders(search, item, contenders)
+    invariant @is_cut_at(search, item, contenders, best_dropped)
 
     if total == unrelated or item == search.skipped { continue }
     tags = @item_tags[item]
@@ -83,10 +90,12 @@ fn Taxonomy.contenders(self, search: Search) -> List<Contender> {
       midway(coverage(total, query_worth), coverage(total_of(scores, tags), total_of(worths, tags)))
 
     // An item that only ties with one that was dropped comes after it.
-    if score < search.least or score <= best_dropped { continue }
-    contenders.push(Contender { item, score })
+    if score >= search.least and score > best_dropped { contenders.push(Contender { item, score }) }
     if contenders.size > 2 * search.limit {
+      spec full = contenders
+      prove @are_contenders(search, item + 1, full)
       sort_closest_first(edit contenders)
+      proof closest_are_enough(self, search, item + 1, full, contenders)
       best_dropped = contenders[search.limit].score
       contenders.truncate(search.limit)
     }
@@ -112,6 +121,8 @@ fn Taxonomy.worths(self) -> List<Int> {
 
   var by_count = Map<ItemCount, Int>()
   List.filled_by(@counts.size, concept => {
+    invariant every count, worth in by_count { worth == information_of(count, @item_tags.size) }
+
     by_count.get_or_insert_by(@counts[concept], () => @worth(concept))
   })
 }
@@ -174,18 +185,13 @@ spec fn Taxonomy.item_resemblance(self, query: [Concept], item: Int) -> F64 {
 }
 
 // Of the first `size` items, one that qualifies is only dropped if the list is full of closer ones.
-// Those that tie are in the order in which they were added.
 spec fn Taxonomy.are_contenders(self, search: Search, size: Int, contenders: [Contender]) -> Bool {
   (every each in contenders {
     each.item < size
       and @qualifies(search, each.item)
       and identical(each.score, @item_resemblance(search.query, each.item))
   })
-    and (every j in 0..contenders.size {
-      every i in 0..j {
-        contenders[i].score != contenders[j].score or contenders[i].item < contenders[j].item
-      }
-    })
+    and ties_are_in_order(contenders)
     and every item in 0..size {
       if @is_dropped(search, contenders, item) {
         contenders.size >= search.limit
@@ -194,8 +200,38 @@ spec fn Taxonomy.are_contenders(self, search: Search, size: Int, contenders: [Co
     }
 }
 
+// No contender is below the cut, and no dropped item is above it. The cut is negative unless the
+// list is full.
+spec fn Taxonomy.is_cut_at(
+  self,
+  search: Search,
+  size: Int,
+  contenders: [Contender],
+  cut: F64,
+) -> Bool {
+  (cut < 0.0 or (cut >= 0.0 and contenders.size >= search.limit))
+    and (every each in contenders { each.score >= cut })
+    and every item in 0..size {
+      if @is_dropped(search, contenders, item) { @item_resemblance(search.query, item) <= cut }
+    }
+}
+
 spec fn Taxonomy.is_dropped(self, search: Search, contenders: [Contender], item: Int) -> Bool {
   @qualifies(search, item) and every each in contenders { each.item != item }
+}
+
+spec fn ties_are_in_order(contenders: [Contender]) -> Bool {
+  every j in 0..contenders.size {
+    every i in 0..j {
+      contenders[i].score != contenders[j].score or contenders[i].item < contenders[j].item
+    }
+  }
+}
+
+spec fn are_closest_first(contenders: [Contender]) -> Bool {
+  ties_are_in_order(contenders) and every j in 0..contenders.size {
+    every i in 0..j { contenders[i].score >= contenders[j].score }
+  }
 }
 
 spec fn Taxonomy.are_worths(self, worths: [Int]) -> Bool {
@@ -224,4 +260,25 @@ proof fn totals_are_exact(
   require taxonomy.are_best_scores(query, scores) and taxonomy.are_worths(worths)
   claim sum_at(scores, tags) == taxonomy.total_score(tags, query)
   claim sum_at(worths, tags) == taxonomy.total_worth(tags)
+}
+
+// Once the contenders are sorted, all but the first `limit` of them can be dropped.
+proof fn closest_are_enough(
+  taxonomy: Taxonomy,
+  search: Search,
+  size: Int,
+  unsorted: [Contender],
+  sorted: [Contender],
+) {
+  require taxonomy.are_contenders(search, size, unsorted)
+  require is_permutation(sorted, unsorted) and are_closest_first(sorted)
+
+  spec kept = sorted[..min(search.limit, sorted.size)]
+
+  claim taxonomy.are_contenders(search, size, kept)
+  claim if search.limit < sorted.size {
+    taxonomy.is_cut_at(search, size, kept, sorted[search.limit].score)
+  }
+
+  prove taxonomy.are_contenders(search, size, sorted)
 }
