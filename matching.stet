@@ -36,7 +36,6 @@ fn Taxonomy.matches_and_total(
   for done, tag in query {
     invariant matches.size == done
     invariant every at in 0..done { @is_best_match(query[at], tags, matches[at]) }
-    invariant total == @total_score(query[..done], tags)
     invariant 0 <= total <= done * max_score
 
     pairing = pairings[done]

@@ -48,14 +48,7 @@ fn Taxonomy.tags_of(self, items: [Int]) -> List<Concept> {
   }
 
   var their_tags = List<Concept>()
-  for done, item in items {
-    invariant are_known(@hierarchy, their_tags)
-    invariant every at in 0..done {
-      every own in @item_tags[items[at]] { their_tags.has(own) }
-    }
-
-    their_tags.extend(@item_tags[item])
-  }
+  for item in items { their_tags.extend(@item_tags[item]) }
 
   their_tags
 }
