@@ -31,7 +31,8 @@ fn check_time(
   allowed: fn(Duration) -> Duration,
   ranking: fn() -> List<Lookalike> fails Problem,
 ) {
-  var one_way = forever, both_ways = forever
+  // Each run of `rank` has the other on both sides, so a quiet spell can't favor it.
+  var one_way = forever, both_ways = time_of(ranking)
   for _ in 0..5 {
     one_way = min(one_way, time_of(() => taxonomy.rank(query, 10)))
     both_ways = min(both_ways, time_of(ranking))
@@ -129,6 +130,9 @@ fn large_catalog() {
   taxonomy.add("blank", [])
   check_item_time(taxonomy, "blank", [], three_times)
   check_drawn_queries(edit taxonomy, categories, [1, 2], three_times)
+
+  taxonomy.add("wide", categories.last_items(200).map(category => category.name))
+  _ = timed("the ten most like an item of 200 tags", () => taxonomy.items_like("wide", 10, 0.0))
 
   correct_items(edit taxonomy, mistagged)
 }
