@@ -1,6 +1,6 @@
 // Finds the items that most resemble a query. The query's side costs what it does in `rank`. The
-// items' sides all come from two more passes over the hierarchy, and one over the items' tags.
-// Those only work out scores, and partners are found for just the items that are chosen.
+// items' sides all come from up to two more passes over the hierarchy, and one over the items'
+// tags. Those only work out scores, and partners are found for just the items that are chosen.
 
 part of likeness
 
@@ -71,11 +71,12 @@ fn Taxonomy.contenders(self, search: Search) -> List<Contender> {
   proved require are_known(@hierarchy, search.query)
   claim @are_contenders(search, @item_tags.size, result)
 
-  (scores, worths) = (@best_scores(search.query), @worths())
+  (totals, scores) = @score_both_sides(search.query)
+  worths = @worths()
   query_worth = total_of(worths, search.query)
   proof totals_are_exact(self, search.query, search.query, scores, worths)
   var contenders = List<Contender>(), best_dropped = -1.0
-  for item, total in @totals(search.query) {
+  for item, total in totals {
     invariant @are_contenders(search, item, contenders)
     invariant @is_cut_at(search, item, contenders, best_dropped)
 
@@ -104,15 +105,32 @@ fn Taxonomy.contenders(self, search: Search) -> List<Contender> {
   contenders
 }
 
-// For each category, the score of its best match among the query's tags.
-fn Taxonomy.best_scores(self, query: [Concept]) -> List<Int> {
+// Returns each item's total against the query, and each category's best score among its tags.
+fn Taxonomy.score_both_sides(self, query: [Concept]) -> (List<Int>, List<Int>) {
   proved require are_known(@hierarchy, query)
-  claim @are_best_scores(query, result)
+  claim @are_totals(query, result.0) and @are_best_scores(query, result.1)
 
+  // For one tag, `totals` would only repeat this pass.
   var scores = @scores_against(query)
+  totals = if query.size == 1 { @totals_of_one(query, scores) } else { @totals(query) }
   for edit score in scores { score = max(score, 0) }
 
-  scores
+  (totals, scores)
+}
+
+fn Taxonomy.totals_of_one(self, query: [Concept], scores: [Int]) -> List<Int> {
+  proved require query.size == 1 and scores.size == @counts.size
+  proved require every concept, score in scores {
+    score == @best_among(concept, query, @counts.size)
+  }
+
+  claim @are_totals(query, result)
+
+  @item_tags.map(tags => {
+    best = highest(scores, tags)
+    proof best_of_tags(self, query[0], tags, scores, best)
+    best
+  })
 }
 
 // What each category is worth. A logarithm is slow, so categories with the same count share one.
