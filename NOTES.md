@@ -1,11 +1,7 @@
 # Notes
 
 ## Open questions
-- **Should an item that was added with (spaniel, dog) still be a dog once spaniel is taken off?**
-  Today it isn't. The ticket for `remove_tag` says that an item keeps its other tags, but SPEC.md
-  says that listing an implied tag changes nothing (rule 3), and an item that was added with just
-  (spaniel) is left with no tags. Both can't hold, so the rule stands. Keeping dog would take an
-  exception in SPEC.md, and storing each item's implied tags.
+None.
 
 ## Rules that must always hold
 1. An item counts once toward a category, however many of its tags or routes lead there.
@@ -20,13 +16,17 @@
 7. A call that's refused changes nothing.
 8. A refusal names a real culprit.
 9. A call doesn't walk the same ancestors again for each of an item's tags, each repeat or each hit.
-   Only a ranking may do so for each query tag, so a query of thousands of tags may be slow. In
+   Only a ranking may do so for each query tag, so a query of many tags may be slow. In
    `items_like`, the query is the tags of the item that was asked about.
 10. A resemblance is from 0 to 1, and exactly the same either way round.
 11. No set resembles another more than itself, and a set that's worth anything resembles itself by
     exactly 1.
 12. After a tag is taken off, every count, score, match and ranking is exactly that of a new catalog
     with the same items, added in the same order, each with the tags that it now has.
+13. For a query of any size, even an empty one, the best ten by resemblance take at most three times
+    as long as `rank`'s best ten on README.md's million items. On its two catalogs of 3,000 items
+    they take at most four times as long, or a millisecond if that's more. The same goes for
+    `items_like`, against `rank` for the item's tags.
 
 ## Other rules
 - A category's worth keeps its two added 1s, so it's finite when no item is beneath the category.
@@ -49,8 +49,6 @@
 - A set whose tags are worth nothing has a coverage of 0, so it resembles even itself by 0.
 - A least is checked after the tags or the item, and a limit of 0 excuses none of them. A least of
   -0.0 is 0.
-- On README.md's million items, the best ten by resemblance take at most three times as long as
-  `rank`'s best ten.
 - An item isn't tagged with a tag that's only implied, even one that `add` was given. So taking dog
   off a spaniel is refused, since it would still be a dog.
 - `remove_tag`'s time doesn't grow with the number of items. A thousand calls on README.md's million

@@ -69,10 +69,25 @@ Bad input fails with a `Problem` that names the culprit: `:cycle`, `:duplicate_c
   tags cost it nothing, so items with many tags tend to win.
 - Use `rank_by_resemblance` when the query **describes the whole item**, or to get close matches
   only. An item's other tags count against it, and the score runs from 0 to 1, so `least` can cut
-  off the poor ones. A least of 0 cuts off nothing, and 1 keeps just the perfect matches.
+  off the poor ones. A least of 0 cuts off nothing.
 - Use `items_like` for "more like this one".
 
-To go on with the example:
+**Choose a least again when the catalog changes much.** Resemblances move with the catalog, just as
+scores in bits do, and unrelated items raise them by making a shared ancestor rarer. With ten dogs
+and ten whales beneath animal, dog resembles whale by 0, and a least of 0.8 gives just the dogs. Add
+980 items with no tags, or under another root, and it's 0.8567, so every whale passes too.
+
+**A least of 1 is no test for having the same tags.** A resemblance of 1 means that each side is
+worth something, and that every tag's best match is worth as much as the tag itself.
+- Different tags can reach 1. With only Lady (spaniel) and Moby (whale), Lady resembles (dog) by 1,
+  since every dog is a spaniel.
+- The same tags can miss it. With only Lady and Tramp, both (spaniel), they resemble each other by
+  0, since a tag that every item has is worth nothing.
+
+To find duplicates, use a least of 0 and a limit that leaves nothing out, and keep the hits whose
+two sides have matches for the same tags.
+
+To go on with the first example:
 ```stet
   pets.add("Zoo", ["spaniel", "whale", "goldfish"])
 
@@ -137,19 +152,27 @@ Moby scores 0.32
   it's within 10^-8 / w of the formula, where w is the mean worth of a side's tags, on the side
   where that's lower. Two items can swap if the formula puts them closer than their two limits
   together. The limit is 10^-8 for tags that are worth a bit each, but 0.007 for a tag that only one
-  item in a million lacks. A side that's worth nothing makes the resemblance exactly 0.
+  item in a million lacks. A side that's worth nothing makes the resemblance exactly 0. Rounding may
+  also cut off an item that the formula puts exactly at the least.
 
 ## What it costs
 `add`, `compare` and `resemblance` take time in proportion to their tags and the categories and
 links above them. `rank` passes over the whole hierarchy and every item once for each query tag, so
-a query with thousands of tags is slow. The rankings by resemblance do that too, and take one more
-pass. So `items_like` is slow for an item with thousands of tags. `remove_tag` costs about what
-adding that item did, however many items there are.
+a query with many tags is slow. The rankings by resemblance do that too, and take up to two more
+passes over the hierarchy and one over the items, or none at all for an empty query. In `items_like`,
+the query is the item's tags. `remove_tag` costs about what adding that item did, however many items
+there are.
 
-With 50,000 categories and a million items of five tags, adding an item took about 8 µs, and the
-best ten for five tags took 0.09 s. Each further hit took about 4 µs. By resemblance, the best ten
-took 0.12 s, and each further hit about 8 µs. Taking a tag off each of a thousand items took 6 ms in
-all. The whole run took 350 MB (test/scale.stet).
+With 50,000 categories and a million items of five tags, adding an item took about 14 µs, and the
+best ten for five tags took 0.11 s. Each further hit took about 5 µs. By resemblance, the best ten
+took 0.09 s, and each further hit about 10 µs. Taking a tag off each of a thousand items took 11 ms
+in all. The whole run took 330 MB (test/scale.stet).
+
+On those million items, **`items_like` took about 15 ms for each of the item's tags,** and 30 ms
+more for the call. That's 0.1 s for an item with five tags, and 3 s for one with 200.
+
+With 50,000 categories and 3,000 items of 14 tags, the best ten for one tag took 0.8 ms, or 1.6 ms
+by resemblance. With 350,000 categories they took 7 ms and 10 ms.
 
 ## What's proved
 These hold for every call that doesn't panic, and the last section says when one can. Two things
@@ -222,8 +245,12 @@ apply to them all:
   to it.
 - That time and memory grow as "What it costs" says, in six shapes of hierarchy
   (tests/growth.tests). The rankings are only tried there with one or two query tags.
-- That on the million items, the best ten by resemblance for five tags take at most three times as
-  long as `rank`'s (test/scale.stet).
+- That on the million items, the best ten by resemblance take at most three times as long as
+  `rank`'s, and so do the ten most like an item. It's tried with up to five tags, from the root to
+  the narrowest categories, and with none (test/scale.stet).
+- That on the two catalogs of 3,000 items they take at most four times as long, or a millisecond if
+  that's more. It's tried in the same way, with up to 50 tags on the smaller hierarchy and five on
+  the larger (test/scale.stet).
 - That a thousand calls of `remove_tag` on the million items take under a quarter of a second
   (test/scale.stet).
 - The limit on a resemblance's rounding. It follows from the logarithm's eight places, and is tried
