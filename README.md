@@ -159,9 +159,9 @@ Moby scores 0.32
 `add`, `compare` and `resemblance` take time in proportion to their tags and the categories and
 links above them. `rank` passes over the whole hierarchy and every item once for each query tag, so
 a query with many tags is slow. The rankings by resemblance do that too, and take up to two more
-passes over the hierarchy and one over the items, or none at all for an empty query. In `items_like`,
-the query is the item's tags. `remove_tag` costs about what adding that item did, however many items
-there are.
+passes over the hierarchy and one over the items, or none at all for an empty query. In
+`items_like`, the query is the item's tags. `remove_tag` costs about what adding that item did,
+however many items there are.
 
 With 50,000 categories and a million items of five tags, adding an item took about 14 µs, and the
 best ten for five tags took 0.11 s. Each further hit took about 5 µs. By resemblance, the best ten
