@@ -172,7 +172,7 @@ On those million items, **`items_like` took about 15 ms for each of the item's t
 more for the call. That's 0.1 s for an item with five tags, and 3 s for one with 200.
 
 With 50,000 categories and 3,000 items of 14 tags, the best ten for one tag took 0.8 ms, or 1.6 ms
-by resemblance. With 350,000 categories they took 7 ms and 10 ms.
+by resemblance. With 350,000 categories they took 7 ms and 10 ms (test/vocabulary.stet).
 
 ## What's proved
 These hold for every call that doesn't panic, and the last section says when one can. Two things
@@ -250,7 +250,7 @@ apply to them all:
   the narrowest categories, and with none (test/scale.stet).
 - That on the two catalogs of 3,000 items they take at most four times as long, or a millisecond if
   that's more. It's tried in the same way, with up to 50 tags on the smaller hierarchy and five on
-  the larger (test/scale.stet).
+  the larger (test/vocabulary.stet).
 - That a thousand calls of `remove_tag` on the million items take under a quarter of a second
   (test/scale.stet).
 - The limit on a resemblance's rounding. It follows from the logarithm's eight places, and is tried
