@@ -1,19 +1,10 @@
 // Worked examples of taking a tag off an item, with their numbers to four places.
 
-import likeness { Category, Connection, Taxonomy }
+import likeness { Connection, Taxonomy }
+import ./helpers { lady_and_moby, like, no_items, ranked, resembling }
 
 fn catalog() -> Taxonomy {
-  var taxonomy = Taxonomy.new([
-    Category { name: "mammal" },
-    Category { name: "pet" },
-    Category { name: "toy" },
-    Category { name: "dog", parents: ["mammal", "pet"] },
-    Category { name: "spaniel", parents: ["dog"] },
-    Category { name: "terrier", parents: ["dog"] },
-    Category { name: "whale", parents: ["mammal"] },
-    Category { name: "goldfish", parents: ["pet"] },
-  ])
-
+  var taxonomy = no_items()
   taxonomy.add("Zoo", ["spaniel", "whale", "goldfish"])
   taxonomy.add("Lady", ["spaniel"])
   taxonomy.add("Rex", ["terrier", "toy"])
@@ -39,14 +30,6 @@ fn changed_counts(taxonomy: Taxonomy) -> List<Text> {
   first_counts
     .filter(((name, count)) => taxonomy.count(name) != count)
     .map(((name, _)) => "{name} {taxonomy.count(name)}")
-}
-
-fn ranked(taxonomy: Taxonomy, tag: Str) -> List<Text> {
-  taxonomy.rank([tag], 10).map(hit => "{hit.item} {hit.score.to_fixed(4)}")
-}
-
-fn like(taxonomy: Taxonomy, item: Str, limit: Size = 10) -> List<Text> {
-  taxonomy.items_like(item, limit, 0.0).map(hit => "{hit.item} {hit.resemblance.score.to_fixed(4)}")
 }
 
 test "taking a tag off one item raises its worth to another, and can't be done twice" {
@@ -120,4 +103,20 @@ test "an implied tag can't be taken off and isn't left behind, whether or not it
 
   taxonomy.remove_tag("Jock", "spaniel")
   expect changed_counts(taxonomy) == []
+}
+
+test "a ranking follows at once when an item is added, and when its tag is taken off" {
+  var taxonomy = lady_and_moby()
+  taxonomy.add("Rex", ["terrier"])
+  taxonomy.add("Jock", ["spaniel", "dog"])
+  expect taxonomy.count("dog") == 3
+  expect resembling(taxonomy, "terrier")
+    == ["Rex 1.0000", "Lady 0.3402", "Jock 0.3402", "Moby 0.0000"]
+  expect resembling(taxonomy, "terrier", least: 1.0) == ["Rex 1.0000"]
+
+  expect taxonomy.remove_tag("Jock", "dog") fails :not_tagged("Jock", "dog")
+  taxonomy.remove_tag("Jock", "spaniel")
+  expect taxonomy.count("dog") == 2 and taxonomy.item_count() == 4
+  expect resembling(taxonomy, "terrier") == ["Rex 1.0000", "Lady 0.5575", "Moby 0.2435"]
+  expect resembling(taxonomy, "terrier", least: 1.0) == ["Rex 1.0000"]
 }

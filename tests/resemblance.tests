@@ -1,19 +1,7 @@
 // Worked examples of resemblance, with their numbers to four places.
 
-import likeness { Category, Lookalike, Match, Resemblance, Taxonomy }
-
-fn no_items() -> Taxonomy {
-  Taxonomy.new([
-    Category { name: "mammal" },
-    Category { name: "pet" },
-    Category { name: "toy" },
-    Category { name: "dog", parents: ["mammal", "pet"] },
-    Category { name: "spaniel", parents: ["dog"] },
-    Category { name: "terrier", parents: ["dog"] },
-    Category { name: "whale", parents: ["mammal"] },
-    Category { name: "goldfish", parents: ["pet"] },
-  ])
-}
+import likeness { Match, Resemblance, Taxonomy }
+import ./helpers { like, listed, no_items, ranked }
 
 // Terrier and toy are worth 2, spaniel, whale and goldfish 1.4150, dog 1, and mammal and pet
 // 0.6781.
@@ -62,17 +50,12 @@ expect no_items().resemblance(["dog"], ["dog"]).score == 0.0
 expect catalog().resemblance(["dog", "cat"], ["fox"]) fails :unknown_tag("cat")
 expect catalog().resemblance(["dog"], ["fox"]) fails :unknown_tag("fox")
 
-fn listed(hits: [Lookalike]) -> List<Text> {
-  hits.map(hit => "{hit.item} {hit.resemblance.score.to_fixed(4)}")
-}
-
 fn for_spaniel(limit: Size, least: F64) -> List<Text> {
   catalog().rank_by_resemblance(["spaniel"], limit, least).map(hit => hit.item)
 }
 
 test "an item's other tags cost it nothing in `rank`, but lower its resemblance" {
-  expect catalog().rank(["spaniel"], 2).map(hit => "{hit.item} {hit.score.to_fixed(4)}")
-    == ["Zoo 1.4150", "Lady 1.4150"]
+  expect ranked(catalog(), "spaniel", limit: 2) == ["Zoo 1.4150", "Lady 1.4150"]
 
   hits = catalog().rank_by_resemblance(["spaniel"], 10, 0.0)
   expect listed(hits) == ["Lady 1.0000", "Zoo 0.8264", "Rex 0.6033", "Moby 0.4792", "Cleo 0.4792"]
@@ -113,8 +96,7 @@ test "a least that isn't from 0 to 1 is refused, and is checked last" {
   expect catalog().items_like("lady", limit, least) fails :unknown_item("lady")
 }
 
-expect listed(catalog().items_like("Zoo", 10, 0.0))
-  == ["Lady 0.8264", "Moby 0.7465", "Cleo 0.7465", "Rex 0.5275"]
+expect like(catalog(), "Zoo") == ["Lady 0.8264", "Moby 0.7465", "Cleo 0.7465", "Rex 0.5275"]
 
 expect catalog().items_like("Ball", 10, 0.0) == []
 expect catalog().items_like("Blank", 10, 0.0) == []
