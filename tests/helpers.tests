@@ -22,6 +22,12 @@ pub fn lady_and_moby() -> Taxonomy {
   taxonomy
 }
 
+pub fn lady_moby_and_cleo() -> Taxonomy {
+  var taxonomy = lady_and_moby()
+  taxonomy.add("Cleo", ["goldfish"])
+  taxonomy
+}
+
 pub fn listed(hits: [Lookalike]) -> List<Text> {
   hits.map(hit => "{hit.item} {hit.resemblance.score.to_fixed(4)}")
 }
