@@ -27,7 +27,7 @@ proof fn shares_most_with_itself(taxonomy: Taxonomy, a: Concept, b: Concept) {
 
 // A score that a caller is shown is never negative, and concepts that share nothing score just 0.
 pub proof fn scores_start_at_zero(taxonomy: Taxonomy, a: Text, b: Text) {
-  claim if taxonomy.information(a) returns worth { worth >= 0.0 }
+  claim if taxonomy.information(a) returns bits { bits >= 0.0 }
   claim if taxonomy.similarity(a, b) returns score { score >= 0.0 }
   claim if taxonomy.similarity(a, b) returns score
       and taxonomy.common_ancestor(a, b) returns ancestor
@@ -211,52 +211,17 @@ pub proof fn nothing_beats_what_was_asked_for(
   spec wanted = numbered(hierarchy, query)[0]
 
   claim if taxonomy.compare(query, tags) returns comparison
-      and taxonomy.information(query[0]) returns worth {
-    comparison.score <= worth
-      and if falls_under(hierarchy, numbered(hierarchy, tags), wanted) { comparison.score == worth }
+      and taxonomy.information(query[0]) returns bits {
+    comparison.score <= bits
+      and if falls_under(hierarchy, numbered(hierarchy, tags), wanted) { comparison.score == bits }
   }
 
   if tag_set(hierarchy, query) returns asked and tag_set(hierarchy, tags) returns kept {
     prove asked.has(wanted)
     prove asked == [wanted]
     own_worth_is_best(taxonomy, wanted, kept)
-    bits_keep_order(taxonomy.best_score(wanted, kept), taxonomy.exact_worth(wanted))
+    bits_keep_order(taxonomy.best_score(wanted, kept), taxonomy.spec_worth(wanted))
   }
-}
-
-proof fn own_worth_is_best(taxonomy: Taxonomy, tag: Concept, tags: [Concept]) {
-  require 0 <= tag < taxonomy.counts.size
-  claim taxonomy.best_score(tag, tags) <= taxonomy.exact_worth(tag)
-  claim if falls_under(taxonomy.hierarchy, tags, tag) {
-    taxonomy.best_score(tag, tags) == taxonomy.exact_worth(tag)
-  }
-
-  ancestor_is_worth_no_more(taxonomy, tag, tag)
-
-  // Whatever the tag shares is one of its ancestors, and each of those has all of its items.
-  prove every ancestor in 0..taxonomy.counts.size {
-    if is_under(taxonomy.hierarchy, tag, ancestor) {
-      taxonomy.exact_worth(ancestor) <= taxonomy.exact_worth(tag)
-    }
-  } by {
-    // The prover can find this lemma by itself, but it's the reason that the step holds.
-    ancestor_is_worth_no_more(taxonomy, tag, ancestor)
-  }
-}
-
-proof fn ancestor_is_worth_no_more(taxonomy: Taxonomy, concept: Concept, ancestor: Concept) {
-  require is_under(taxonomy.hierarchy, concept, ancestor)
-  claim 0 <= taxonomy.exact_worth(ancestor) <= taxonomy.exact_worth(concept)
-
-  prove every tags in taxonomy.item_tags {
-    if falls_under(taxonomy.hierarchy, tags, concept) {
-      falls_under(taxonomy.hierarchy, tags, ancestor)
-    }
-  } by {
-    falls_further(taxonomy.hierarchy, tags, concept, ancestor)
-  }
-
-  rarer_is_stronger(taxonomy.counts[concept], taxonomy.counts[ancestor], taxonomy.item_tags.size)
 }
 
 // The scores that a caller is shown never rise down a ranking, and no item is listed twice.
@@ -305,7 +270,7 @@ pub proof fn hits_are_the_related_items(
     }
   }
 
-  prove every concept in 0..taxonomy.counts.size { taxonomy.exact_worth(concept) >= 0 } by {
+  prove every concept in 0..taxonomy.counts.size { taxonomy.spec_worth(concept) >= 0 } by {
     ancestor_is_worth_no_more(taxonomy, concept, concept)
   }
 
@@ -344,18 +309,18 @@ pub proof fn resembles_itself_most(taxonomy: Taxonomy, a: List<Text>, b: List<Te
 // A set that has any tag that's worth anything resembles itself by exactly 1.
 pub proof fn resembles_itself_fully(taxonomy: Taxonomy, tags: List<Text>, at: Size) {
   require at < tags.size
-  claim if taxonomy.information(tags[at]) returns worth
-      and worth > 0.0
+  claim if taxonomy.information(tags[at]) returns bits
+      and bits > 0.0
       and taxonomy.resemblance(tags, tags) returns own {
     own.score == 1.0
   }
 
-  if taxonomy.information(tags[at]) returns worth
-      and worth > 0.0
+  if taxonomy.information(tags[at]) returns bits
+      and bits > 0.0
       and taxonomy.resemblance(tags, tags) returns _
       and tag_set(taxonomy.hierarchy, tags) returns kept {
     concept = numbered(taxonomy.hierarchy, tags)[at]
-    prove taxonomy.exact_worth(concept) > 0
+    prove taxonomy.spec_worth(concept) > 0
     worth_includes_ancestors(taxonomy, kept, concept)
     covers_itself(taxonomy, kept)
   }
@@ -364,42 +329,22 @@ pub proof fn resembles_itself_fully(taxonomy: Taxonomy, tags: List<Text>, at: Si
 proof fn covers_itself(taxonomy: Taxonomy, tags: [Concept]) {
   require are_known(taxonomy.hierarchy, tags)
   require taxonomy.total_worth(tags) != 0 and taxonomy.total_worth(tags) <= Int.max_value()
-  claim taxonomy.exact_resemblance(tags, tags) == 1.0
+  claim taxonomy.spec_resemblance(tags, tags) == 1.0
 
-  prove every tag in tags { taxonomy.best_score(tag, tags) == taxonomy.tag_worth(tag) } by {
+  prove every tag in tags { taxonomy.best_score(tag, tags) == taxonomy.spec_worth(tag) } by {
     own_worth_is_best(taxonomy, tag, tags)
   }
 
-  sum_same(tags, tag => taxonomy.best_score(tag, tags), tag => taxonomy.tag_worth(tag))
-}
-
-// A set is worth at least as much as any category that it falls under.
-proof fn worth_includes_ancestors(taxonomy: Taxonomy, tags: [Concept], ancestor: Concept) {
-  require are_known(taxonomy.hierarchy, tags) and falls_under(taxonomy.hierarchy, tags, ancestor)
-  claim taxonomy.exact_worth(ancestor) <= taxonomy.total_worth(tags)
-
-  prove every tag in tags { taxonomy.tag_worth(tag) >= 0 } by {
-    ancestor_is_worth_no_more(taxonomy, tag, tag)
-  }
-
-  // The prover can find this step by itself, but it's the reason that the claim holds.
-  prove every tag in tags {
-    if is_under(taxonomy.hierarchy, tag, ancestor) {
-      taxonomy.exact_worth(ancestor) <= taxonomy.tag_worth(tag) <= taxonomy.total_worth(tags)
-    }
-  } by {
-    // The ancestor has all of the tag's items.
-    ancestor_is_worth_no_more(taxonomy, tag, ancestor)
-  }
+  sum_same(tags, tag => taxonomy.best_score(tag, tags), tag => taxonomy.spec_worth(tag))
 }
 
 // Tags that are worth nothing have no ancestor that's worth more, so nothing scores against them.
 proof fn worthless_is_unlike(taxonomy: Taxonomy, tags: [Concept], others: [Concept]) {
   require are_known(taxonomy.hierarchy, tags) and taxonomy.total_worth(tags) == 0
-  claim taxonomy.exact_resemblance(tags, others) == 0.0
+  claim taxonomy.spec_resemblance(tags, others) == 0.0
 
   prove every ancestor in 0..taxonomy.counts.size {
-    if falls_under(taxonomy.hierarchy, tags, ancestor) { taxonomy.exact_worth(ancestor) <= 0 }
+    if falls_under(taxonomy.hierarchy, tags, ancestor) { taxonomy.spec_worth(ancestor) <= 0 }
   } by {
     worth_includes_ancestors(taxonomy, tags, ancestor)
   }
@@ -544,7 +489,7 @@ proof fn unrelated_is_unlike(taxonomy: Taxonomy, query: [Concept], item: Int) {
   claim taxonomy.item_resemblance(query, item) == 0.0
 
   tags = taxonomy.item_tags[item]
-  prove every concept in 0..taxonomy.counts.size { taxonomy.exact_worth(concept) >= 0 } by {
+  prove every concept in 0..taxonomy.counts.size { taxonomy.spec_worth(concept) >= 0 } by {
     ancestor_is_worth_no_more(taxonomy, concept, concept)
   }
 

@@ -8,7 +8,7 @@ pub module
 // A claim says nothing of a call that panics, so each index and sum has to be proved safe.
 must only panic explicitly
 
-part matching, ranking, resemblance, lookalikes, laws
+part worth, matching, ranking, resemblance, lookalikes, laws
 
 import ./ancestry {
   add_ancestors, adds_nothing, ancestors, are_known, blames_first_unknown, concept_named,
@@ -16,9 +16,9 @@ import ./ancestry {
   numbered, same_tag_set, tag_set,
 }
 import ./hierarchy as hierarchies { Concept, Hierarchy }
-import ./information {
-  ItemCount, Score, bits_keep_order, in_bits, information, information_of, is_in_bits, max_score,
-  rarer_is_stronger,
+import ./logarithm {
+  ItemCount, Score, bits_keep_order, in_bits, is_in_bits, max_score, rarer_is_stronger,
+  spec_worth_by_count, worth_by_count,
 }
 import ./problem
 import ./soundness { has_problem, is_sound }
@@ -210,13 +210,13 @@ pub fn Taxonomy.count(self, category: Str) -> Size fails Problem {
   @counts[concept_named(@hierarchy, category)]
 }
 
-// What it's worth to share this category: log2((item_count + 1) / (count + 1)).
+// What it's worth to share this category, in bits: log2((item_count + 1) / (count + 1)).
 pub fn Taxonomy.information(self, category: Str) -> F64 fails Problem {
   claim terminates
   claim succeeds == @hierarchy.names.has(category)
   claim if fails refusal { blames_first_unknown(@hierarchy, [category], refusal) }
   claim if succeeds {
-    is_in_bits(result, information_of(@count(category), @item_names.size))
+    is_in_bits(result, spec_worth_by_count(@count(category), @item_names.size))
   }
 
   in_bits(@worth(concept_named(@hierarchy, category)))

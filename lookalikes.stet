@@ -74,7 +74,7 @@ fn Taxonomy.contenders(self, search: Search) -> List<Contender> {
   (totals, scores) = @score_both_sides(search.query)
   worths = @worths()
   query_worth = total_of(worths, search.query)
-  proof totals_are_exact(self, search.query, search.query, scores, worths)
+  proof sums_are_the_totals(self, search.query, search.query, scores, worths)
   var contenders = List<Contender>(), best_dropped = -1.0
   for item, total in totals {
     invariant @are_contenders(search, item, contenders)
@@ -82,7 +82,7 @@ fn Taxonomy.contenders(self, search: Search) -> List<Contender> {
 
     if total == unrelated or item == search.skipped { continue }
     tags = @item_tags[item]
-    proof totals_are_exact(self, tags, search.query, scores, worths)
+    proof sums_are_the_totals(self, tags, search.query, scores, worths)
 
     // Neither side scores more than it's worth.
     proof total_is_within_worth(self, search.query, tags)
@@ -130,18 +130,6 @@ fn Taxonomy.totals_of_one(self, query: [Concept], scores: [Int]) -> List<Int> {
     best = highest(scores, tags)
     proof best_of_tags(self, query[0], tags, scores, best)
     best
-  })
-}
-
-// What each category is worth. A logarithm is slow, so categories with the same count share one.
-fn Taxonomy.worths(self) -> List<Int> {
-  claim @are_worths(result)
-
-  var by_count = Map<ItemCount, Int>()
-  List.filled_by(@counts.size, concept => {
-    invariant every count, worth in by_count { worth == information_of(count, @item_tags.size) }
-
-    by_count.get_or_insert_by(@counts[concept], () => @worth(concept))
   })
 }
 
@@ -199,7 +187,7 @@ spec fn Taxonomy.is_closer(self, query: [Concept], item: Int, other: Int) -> Boo
 }
 
 spec fn Taxonomy.item_resemblance(self, query: [Concept], item: Int) -> F64 {
-  if 0 <= item < @item_tags.size { @exact_resemblance(query, @item_tags[item]) } else { 0.0 }
+  if 0 <= item < @item_tags.size { @spec_resemblance(query, @item_tags[item]) } else { 0.0 }
 }
 
 // Of the first `size` items, one that qualifies is only dropped if the list is full of closer ones.
@@ -252,10 +240,6 @@ spec fn are_closest_first(contenders: [Contender]) -> Bool {
   }
 }
 
-spec fn Taxonomy.are_worths(self, worths: [Int]) -> Bool {
-  worths.size == @counts.size and every concept, worth in worths { worth == @exact_worth(concept) }
-}
-
 spec fn Taxonomy.are_best_scores(self, query: [Concept], scores: [Int]) -> Bool {
   scores.size == @counts.size
     and every concept, score in scores { score == @best_score(concept, query) }
@@ -267,7 +251,7 @@ spec fn sum_at(scores: [Int], concepts: [Concept]) -> Int {
 
 spec fn score_at(scores: [Int], concept: Int) -> Int { scores.get(concept) else 0 }
 
-proof fn totals_are_exact(
+proof fn sums_are_the_totals(
   taxonomy: Taxonomy,
   tags: [Concept],
   query: [Concept],

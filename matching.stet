@@ -189,12 +189,6 @@ fn Taxonomy.score_of(self, pairing: Pairing?) -> Score {
   if pairing is some(found) { @worth(found.ancestor) } else { 0 }
 }
 
-fn Taxonomy.worth(self, concept: Concept) -> Score {
-  proved require 0 <= concept < @counts.size
-
-  information(@counts[concept], @item_count())
-}
-
 // The rest of this file is for the claims above, and is never built.
 
 spec fn Taxonomy.is_shared(self, tag: Concept, tags: [Concept], ancestor: Int) -> Bool {
@@ -253,34 +247,28 @@ spec fn Taxonomy.best_among(self, tag: Concept, tags: [Concept], size: Int) -> I
   require 0 <= size <= @counts.size
   claim result >= -1
   claim every ancestor in 0..size {
-    if @is_shared(tag, tags, ancestor) { result >= @exact_worth(ancestor) }
+    if @is_shared(tag, tags, ancestor) { result >= @spec_worth(ancestor) }
   }
 
   claim result == -1 or any ancestor in 0..size {
-    @is_shared(tag, tags, ancestor) and result == @exact_worth(ancestor)
+    @is_shared(tag, tags, ancestor) and result == @spec_worth(ancestor)
   }
 
   if size == 0 { return -1 }
   rest = @best_among(tag, tags, size - 1)
-  if @is_shared(tag, tags, size - 1) { max(rest, @exact_worth(size - 1)) } else { rest }
-}
-
-spec fn Taxonomy.exact_worth(self, concept: Int) -> Int {
-  require 0 <= concept < @counts.size
-
-  information_of(@counts[concept], @item_tags.size)
+  if @is_shared(tag, tags, size - 1) { max(rest, @spec_worth(size - 1)) } else { rest }
 }
 
 // The rarest shared ancestor is also the most informative.
 proof fn rarest_is_best(taxonomy: Taxonomy, tag: Concept, tags: [Concept], pairing: Pairing?) {
   require taxonomy.is_best_pairing(tag, tags, pairing)
   claim taxonomy.best_score(tag, tags)
-    == if pairing is some(found) { taxonomy.exact_worth(found.ancestor) } else { 0 }
+    == if pairing is some(found) { taxonomy.spec_worth(found.ancestor) } else { 0 }
 
   if pairing is some(found) {
     prove every other, count in taxonomy.counts {
       if taxonomy.is_shared(tag, tags, other) {
-        taxonomy.exact_worth(found.ancestor) >= taxonomy.exact_worth(other) >= 0
+        taxonomy.spec_worth(found.ancestor) >= taxonomy.spec_worth(other) >= 0
       }
     } by {
       rarer_is_stronger(taxonomy.counts[found.ancestor], count, taxonomy.item_tags.size)

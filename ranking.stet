@@ -267,7 +267,7 @@ proof fn own_or_inherited(
   require every parent in parents { scores[parent] == taxonomy.best_among(parent, tags, size) }
 
   claim taxonomy.best_among(concept, tags, size)
-    == max(if is_above { taxonomy.exact_worth(concept) } else { unrelated }, inherited)
+    == max(if is_above { taxonomy.spec_worth(concept) } else { unrelated }, inherited)
 
   prove every ancestor in 0..size {
     taxonomy.is_shared(concept, tags, ancestor)
@@ -279,7 +279,7 @@ proof fn own_or_inherited(
 proof fn total_is_in_range(taxonomy: Taxonomy, query: [Concept], tags: [Concept]) {
   claim taxonomy.total_score(query, tags) <= query.size * max_score
 
-  prove every concept, count in taxonomy.counts { taxonomy.exact_worth(concept) <= max_score } by {
+  prove every concept, count in taxonomy.counts { taxonomy.spec_worth(concept) <= max_score } by {
     rarer_is_stronger(count, count, taxonomy.item_tags.size)
   }
 }

@@ -41,25 +41,26 @@ spec fn Taxonomy.is_resemblance(
   second: [Concept],
   shown: Resemblance,
 ) -> Bool {
-  identical(shown.score, @exact_resemblance(first, second))
+  identical(shown.score, @spec_resemblance(first, second))
     and @is_side(first, second, shown.first)
     and @is_side(second, first, shown.second)
 }
 
 spec fn Taxonomy.is_side(self, tags: [Concept], others: [Concept], shown: Side) -> Bool {
-  identical(shown.coverage, @exact_coverage(tags, others))
+  identical(shown.coverage, @spec_coverage(tags, others))
     and @total_worth(tags) <= Int.max_value()
     and shown.matches.size == tags.size
     and every at, tag in tags { @is_best_match(tag, others, shown.matches[at]) }
 }
 
-spec fn Taxonomy.exact_resemblance(self, first: [Concept], second: [Concept]) -> F64 {
+// Like `spec_coverage`, this comes from the rounded worths, just as the number that a caller sees.
+spec fn Taxonomy.spec_resemblance(self, first: [Concept], second: [Concept]) -> F64 {
   claim is_fraction(result)
 
-  (@exact_coverage(first, second) + @exact_coverage(second, first)) / 2.0
+  (@spec_coverage(first, second) + @spec_coverage(second, first)) / 2.0
 }
 
-spec fn Taxonomy.exact_coverage(self, tags: [Concept], others: [Concept]) -> F64 {
+spec fn Taxonomy.spec_coverage(self, tags: [Concept], others: [Concept]) -> F64 {
   share(@total_score(tags, others), @total_worth(tags))
 }
 
@@ -73,18 +74,3 @@ spec fn share(total: Int, worth: Int) -> F64 {
 
 // From 0 to 1, and never -0.0, whose bits would be out of order.
 spec fn is_fraction(number: F64) -> Bool { 0.0 < number <= 1.0 or identical(number, 0.0) }
-
-spec fn Taxonomy.total_worth(self, tags: [Concept]) -> Int { tags.sum(tag => @tag_worth(tag)) }
-
-spec fn Taxonomy.tag_worth(self, tag: Int) -> Int {
-  if 0 <= tag < @counts.size { @exact_worth(tag) } else { 0 }
-}
-
-proof fn total_is_within_worth(taxonomy: Taxonomy, tags: [Concept], others: [Concept]) {
-  require are_known(taxonomy.hierarchy, tags)
-  claim 0 <= taxonomy.total_score(tags, others) <= taxonomy.total_worth(tags)
-
-  prove every tag in tags { taxonomy.best_score(tag, others) <= taxonomy.tag_worth(tag) } by {
-    own_worth_is_best(taxonomy, tag, others)
-  }
-}

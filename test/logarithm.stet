@@ -1,7 +1,7 @@
 // The claims say that a score never rises with its count, but not that it falls, or how near it is
 // to the formula. This tries both for every count in a catalog of a hundred million items.
 
-import ../information { in_bits, information, max_score }
+import ../logarithm { in_bits, max_score, worth_by_count }
 
 const items = 100_000_000
 
@@ -10,7 +10,7 @@ data Wrong { what: Text, count: Int }
 fn main() {
   var previous = max_score
   for count in 0..=items {
-    score = information(count, items)
+    score = worth_by_count(count, items)
     if score >= previous {
       fail Wrong { what: "one more item didn't lower the score", count }
     }

@@ -1,4 +1,4 @@
-// How much it says that two things share a category, given how many items are beneath it.
+// Works out what a category is worth from its count, by a logarithm in whole numbers.
 //
 // Scores are whole numbers until they're shown. Adding floats rounds differently in each order, so
 // two items with equally good matches, for different query tags, wouldn't always tie.
@@ -14,10 +14,10 @@ pub const max_score = 32 * one
 
 pub type Score = Int where 0 <= it <= max_score
 
-// Returns log2((items + 1) / (count + 1)). The 1s keep a category with no items finite.
-pub fn information(count: ItemCount, items: ItemCount) -> Score {
+// Returns log2((items + 1) / (count + 1)), rounded. The 1s keep a category with no items finite.
+pub fn worth_by_count(count: ItemCount, items: ItemCount) -> Score {
   require count <= items
-  claim result == information_of(count, items)
+  claim result == spec_worth_by_count(count, items)
 
   proof rarer_is_stronger(count, items, items)
   log2(items + 1) - log2(count + 1)
@@ -35,7 +35,8 @@ pub spec fn is_in_bits(bits: F64, score: Int) -> Bool {
   0 <= score <= max_score and identical(bits, in_bits(score))
 }
 
-pub spec fn information_of(count: Int, items: Int) -> Int {
+// What `worth_by_count` has to return, with the same rounding.
+pub spec fn spec_worth_by_count(count: Int, items: Int) -> Int {
   opaque
 
   finish_log(0, (items + 1) * one, binary_places) - finish_log(0, (count + 1) * one, binary_places)
@@ -44,8 +45,8 @@ pub spec fn information_of(count: Int, items: Int) -> Int {
 // A rarer category is never worth less, despite the rounding, and none is worth less than nothing.
 pub proof fn rarer_is_stronger(rare: Int, common: Int, items: Int) {
   require 0 <= rare <= common <= items
-  claim information_of(rare, items) >= information_of(common, items) >= 0
-  claim if items < 1 << 32 { information_of(rare, items) <= max_score }
+  claim spec_worth_by_count(rare, items) >= spec_worth_by_count(common, items) >= 0
+  claim if items < 1 << 32 { spec_worth_by_count(rare, items) <= max_score }
 
   log_never_falls(0, (rare + 1) * one, 0, (common + 1) * one, binary_places)
   log_never_falls(0, (common + 1) * one, 0, (items + 1) * one, binary_places)
