@@ -109,27 +109,8 @@ pub fn Taxonomy.add(edit self, item: Str, tags: [Text]) fails Problem {
 
   kept = tag_set(@hierarchy, tags)
   if not @item_names.add(item) { fail :duplicate_item(item) }
-  count_once(edit @counts, ancestors(@hierarchy, kept))
+  change_counts(edit @counts, ancestors(@hierarchy, kept), 1)
   @item_tags.push(kept)
-}
-
-fn count_once(edit counts: List<ItemCount>, concepts: Set<Concept>) {
-  proved require every concept in concepts {
-    0 <= concept < counts.size and counts[concept] + 1 < 1 << 32
-  }
-
-  claim counts.size == old counts.size
-  claim every concept, count in counts {
-    count == (old counts)[concept] + Int(concepts.has(concept))
-  }
-
-  for concept in concepts {
-    invariant every at, count in counts {
-      count == (old counts)[at] + Int(concepts.has(at) and not _rest.has(at))
-    }
-
-    counts[concept] += 1
-  }
 }
 
 // Takes a tag off an item, which keeps its name, its place and its other tags. Those don't include
@@ -164,31 +145,8 @@ pub fn Taxonomy.remove_tag(edit self, item: Str, tag: Str) fails Problem {
   // The item still counts toward each category that another of its tags leads to.
   kept = @item_tags[own].filter(other => other != removed)
   lost = ancestors(@hierarchy, [removed]).difference(ancestors(@hierarchy, kept))
-  uncount_once(edit @counts, lost)
+  change_counts(edit @counts, lost, -1)
   @item_tags[own] = kept
-}
-
-spec fn Taxonomy.is_tagged(self, item: Str, tag: Str) -> Bool {
-  @item_names.position(item) is some(at)
-    and @hierarchy.names.position(tag) is some(concept)
-    and @item_tags[at].has(concept)
-}
-
-fn uncount_once(edit counts: List<ItemCount>, concepts: Set<Concept>) {
-  proved require every concept in concepts { 0 <= concept < counts.size and counts[concept] > 0 }
-
-  claim counts.size == old counts.size
-  claim every concept, count in counts {
-    count == (old counts)[concept] - Int(concepts.has(concept))
-  }
-
-  for concept in concepts {
-    invariant every at, count in counts {
-      count == (old counts)[at] - Int(concepts.has(at) and not _rest.has(at))
-    }
-
-    counts[concept] -= 1
-  }
 }
 
 pub fn Taxonomy.item_count(self) -> Size {
@@ -352,4 +310,34 @@ pub fn Taxonomy.items_like(self, item: Str, limit: Size, least: F64) -> List<Loo
   own = @item_names.position(item) else fail :unknown_item(item)
   check_least(least)
   @lookalikes(Search { query: @item_tags[own], limit, least, skipped: own })
+}
+
+// The public calls end here.
+
+// The concepts are a set, so each count changes just once.
+fn change_counts(edit counts: List<ItemCount>, concepts: Set<Concept>, change: Int) {
+  proved require every concept in concepts {
+    0 <= concept < counts.size and 0 <= counts[concept] + change < 1 << 32
+  }
+
+  claim counts.size == old counts.size
+  claim every concept, count in counts {
+    count == (old counts)[concept] + if concepts.has(concept) { change } else { 0 }
+  }
+
+  for concept in concepts {
+    invariant every at, count in counts {
+      count == (old counts)[at] + if concepts.has(at) and not _rest.has(at) { change } else { 0 }
+    }
+
+    counts[concept] += change
+  }
+}
+
+// The rest of this file is for the claims above, and is never built.
+
+spec fn Taxonomy.is_tagged(self, item: Str, tag: Str) -> Bool {
+  @item_names.position(item) is some(at)
+    and @hierarchy.names.position(tag) is some(concept)
+    and @item_tags[at].has(concept)
 }
