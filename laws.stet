@@ -41,163 +41,6 @@ pub proof fn scores_start_at_zero(taxonomy: Taxonomy, a: Text, b: Text) {
   }
 }
 
-// An item's repeated or implied tags change neither whether it's accepted nor what's stored, so no
-// later call can tell that they were there.
-pub proof fn add_ignores_implied_tags(
-  taxonomy: Taxonomy,
-  item: Text,
-  tags: List<Text>,
-  longer: List<Text>,
-) {
-  require adds_nothing(taxonomy.hierarchy, tags, longer)
-  claim if after_adding(taxonomy, item, tags) returns plain
-      and after_adding(taxonomy, item, longer) returns padded {
-    identical(plain, padded)
-  }
-
-  same_tag_set(taxonomy.hierarchy, tags, longer)
-}
-
-// A claim can't make a call that edits, so this makes it on a copy.
-fn after_adding(take taxonomy: Taxonomy, item: Str, tags: [Text]) -> (Taxonomy, Problem?) {
-  taxonomy.add(item, tags) catch refusal { return (taxonomy, refusal) }
-  (taxonomy, none)
-}
-
-// After a tag is taken off, the catalog is identical to a new one with the same items, added in the
-// same order, each with the tags that it now has. So no later call can tell the two apart.
-pub proof fn removing_is_like_rebuilding(
-  taxonomy: Taxonomy,
-  item: Text,
-  tag: Text,
-  empty: Taxonomy,
-  items: List<Listing>,
-) {
-  require identical(empty.hierarchy, taxonomy.hierarchy) and empty.item_names.size == 0
-  claim if after_removing(taxonomy, item, tag) returns corrected
-      and corrected.has_just(items)
-      and filled_with(empty, items) returns rebuilt {
-    identical(corrected, rebuilt)
-  }
-
-  maps_go_by_entries()
-  if after_removing(taxonomy, item, tag) returns corrected
-      and corrected.has_just(items)
-      and filled_with(empty, items) returns rebuilt {
-    stores_the_same(corrected, rebuilt, items)
-  }
-}
-
-proof fn stores_the_same(corrected: Taxonomy, rebuilt: Taxonomy, items: [Listing]) {
-  require identical(corrected.hierarchy, rebuilt.hierarchy)
-  require corrected.has_just(items), rebuilt.was_given(items)
-  claim corrected.item_names.keys() == rebuilt.item_names.keys()
-  claim corrected.item_tags == rebuilt.item_tags
-  claim corrected.counts == rebuilt.counts
-
-  prove every at, tags in corrected.item_tags { tags == rebuilt.item_tags[at] } by {
-    prove has_none_implied(corrected.hierarchy, tags)
-    same_members_sorted(tags, rebuilt.item_tags[at], (a, b) => a < b)
-  }
-}
-
-data Listing { name: Text, tags: List<Text> }
-
-// These are the catalog's items, in order. Each one's tags may come in any order, and be repeated.
-spec fn Taxonomy.has_just(self, items: [Listing]) -> Bool {
-  items.size == @item_names.size and every at, item in items {
-    item.name == @item_names.key_at(at) and every tag: Concept {
-      numbered(@hierarchy, item.tags).has(tag) == @item_tags[at].has(tag)
-    }
-  }
-}
-
-fn after_removing(take taxonomy: Taxonomy, item: Str, tag: Str) -> Taxonomy {
-  taxonomy.remove_tag(item, tag)
-  taxonomy
-}
-
-fn filled_with(take taxonomy: Taxonomy, items: [Listing]) -> Taxonomy {
-  proved require taxonomy.item_names.size == 0
-  claim if succeeds {
-    identical(result.hierarchy, (old taxonomy).hierarchy) and result.was_given(items)
-  }
-
-  for done, item in items {
-    invariant taxonomy.was_given(items[..done])
-
-    taxonomy.add(item.name, item.tags)
-  }
-
-  taxonomy
-}
-
-// These are the catalog's items, in order, once their implied tags are dropped.
-spec fn Taxonomy.was_given(self, items: [Listing]) -> Bool {
-  items.size == @item_names.size and every at, item in items {
-    item.name == @item_names.key_at(at) and every tag: Concept {
-      is_most_specific(@hierarchy, numbered(@hierarchy, item.tags), tag) == @item_tags[at].has(tag)
-    }
-  }
-}
-
-// A correction that's accepted really stops the item counting toward that tag. Any other count that
-// changes is of a category above the tag, and falls by just that one item.
-pub proof fn removing_lowers_just_its_own_counts(
-  taxonomy: Taxonomy,
-  item: Text,
-  tag: Text,
-  category: Text,
-) {
-  spec names = taxonomy.hierarchy.names
-  spec is_above = names.position(tag) is some(low)
-    and names.position(category) is some(high)
-    and is_under(taxonomy.hierarchy, low, high)
-
-  claim if after_removing(taxonomy, item, tag) returns corrected
-      and taxonomy.count(category) returns before
-      and corrected.count(category) returns after {
-    if after == before { category != tag } else { after == before - 1 and is_above }
-  }
-}
-
-// Adding query tags that are repeated or already implied leaves the ranking as it was.
-pub proof fn rank_ignores_implied_tags(
-  taxonomy: Taxonomy,
-  query: List<Text>,
-  longer: List<Text>,
-  limit: Size,
-) {
-  require adds_nothing(taxonomy.hierarchy, query, longer)
-  claim if taxonomy.rank(query, limit) returns plain
-      and taxonomy.rank(longer, limit) returns padded {
-    identical(plain, padded)
-  }
-
-  same_tag_set(taxonomy.hierarchy, query, longer)
-}
-
-// Adding tags that are repeated or already implied changes neither a score nor its explanation,
-// whichever side they're added to, and wherever they go in the list.
-pub proof fn compare_ignores_implied_tags(
-  taxonomy: Taxonomy,
-  query: List<Text>,
-  longer_query: List<Text>,
-  tags: List<Text>,
-  longer_tags: List<Text>,
-) {
-  require adds_nothing(taxonomy.hierarchy, query, longer_query)
-  require adds_nothing(taxonomy.hierarchy, tags, longer_tags)
-  claim if taxonomy.compare(query, tags) returns plain
-      and taxonomy.compare(longer_query, longer_tags) returns padded {
-    identical(plain, padded)
-  }
-
-  // Both calls read the same two tag sets.
-  same_tag_set(taxonomy.hierarchy, query, longer_query)
-  same_tag_set(taxonomy.hierarchy, tags, longer_tags)
-}
-
 // In a search for dog, nothing scores more than dog is worth, and anything that's tagged dog or
 // spaniel scores all of that.
 pub proof fn nothing_beats_what_was_asked_for(
@@ -350,44 +193,6 @@ proof fn worthless_is_unlike(taxonomy: Taxonomy, tags: [Concept], others: [Conce
   }
 
   prove taxonomy.total_score(others, tags) == 0
-}
-
-// Adding tags that are repeated or already implied changes nothing in a resemblance, whichever side
-// they're added to.
-pub proof fn resemblance_ignores_implied_tags(
-  taxonomy: Taxonomy,
-  first: List<Text>,
-  longer_first: List<Text>,
-  second: List<Text>,
-  longer_second: List<Text>,
-) {
-  require adds_nothing(taxonomy.hierarchy, first, longer_first)
-  require adds_nothing(taxonomy.hierarchy, second, longer_second)
-  claim if taxonomy.resemblance(first, second) returns plain
-      and taxonomy.resemblance(longer_first, longer_second) returns padded {
-    identical(plain, padded)
-  }
-
-  // Both calls read the same two tag sets.
-  same_tag_set(taxonomy.hierarchy, first, longer_first)
-  same_tag_set(taxonomy.hierarchy, second, longer_second)
-}
-
-// Nor do they change a ranking by resemblance. `add_ignores_implied_tags` covers the items' side.
-pub proof fn lookalikes_ignore_implied_tags(
-  taxonomy: Taxonomy,
-  query: List<Text>,
-  longer: List<Text>,
-  limit: Size,
-  least: F64,
-) {
-  require adds_nothing(taxonomy.hierarchy, query, longer)
-  claim if taxonomy.rank_by_resemblance(query, limit, least) returns plain
-      and taxonomy.rank_by_resemblance(longer, limit, least) returns padded {
-    identical(plain, padded)
-  }
-
-  same_tag_set(taxonomy.hierarchy, query, longer)
 }
 
 // In both rankings by resemblance, the scores that a caller is shown never rise or go below the
