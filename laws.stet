@@ -67,61 +67,6 @@ pub proof fn nothing_beats_what_was_asked_for(
   }
 }
 
-// The scores that a caller is shown never rise down a ranking, and no item is listed twice.
-pub proof fn hits_are_best_first(
-  taxonomy: Taxonomy,
-  query: List<Text>,
-  limit: Size,
-  i: Size,
-  j: Size,
-) {
-  claim if taxonomy.rank(query, limit) returns hits and i < j < hits.size {
-    hits[i].score >= hits[j].score and hits[i].item != hits[j].item
-  }
-
-  if taxonomy.rank(query, limit) returns hits
-      and i < j < hits.size
-      and tag_set(taxonomy.hierarchy, query) returns asked {
-    bits_keep_order(
-      taxonomy.item_score(asked, taxonomy.item_of(hits[j])),
-      taxonomy.item_score(asked, taxonomy.item_of(hits[i])),
-    )
-  }
-}
-
-// An item that shares any ancestor with the query is a hit, even one that's worth nothing, unless
-// the ranking is full. No other item is.
-pub proof fn hits_are_the_related_items(
-  taxonomy: Taxonomy,
-  query: List<Text>,
-  limit: Size,
-  item: Size,
-) {
-  require item < taxonomy.item_tags.size
-
-  spec hierarchy = taxonomy.hierarchy
-  spec shares_ancestor = any ancestor in 0..taxonomy.counts.size {
-    falls_under(hierarchy, numbered(hierarchy, query), ancestor)
-      and falls_under(hierarchy, taxonomy.item_tags[item], ancestor)
-  }
-
-  claim if taxonomy.rank(query, limit) returns hits {
-    if hits.any(hit => taxonomy.item_of(hit) == item) {
-      shares_ancestor
-    } else {
-      hits.size == limit or not shares_ancestor
-    }
-  }
-
-  prove every concept in 0..taxonomy.counts.size { taxonomy.spec_worth(concept) >= 0 } by {
-    ancestor_is_worth_no_more(taxonomy, concept, concept)
-  }
-
-  if tag_set(hierarchy, query) returns asked {
-    prove taxonomy.is_related(asked, item) == shares_ancestor
-  }
-}
-
 // A resemblance is from 0 to 1, and exactly the same either way round.
 pub proof fn resemblance_is_mutual(taxonomy: Taxonomy, a: List<Text>, b: List<Text>) {
   claim if taxonomy.resemblance(a, b) returns there { 0.0 <= there.score <= 1.0 }
@@ -193,112 +138,4 @@ proof fn worthless_is_unlike(taxonomy: Taxonomy, tags: [Concept], others: [Conce
   }
 
   prove taxonomy.total_score(others, tags) == 0
-}
-
-// In both rankings by resemblance, the scores that a caller is shown never rise or go below the
-// least, and no item is listed twice. No item is like itself.
-pub proof fn lookalikes_are_best_first(
-  taxonomy: Taxonomy,
-  query: List<Text>,
-  item: Text,
-  limit: Size,
-  least: F64,
-) {
-  claim if taxonomy.rank_by_resemblance(query, limit, least) returns hits {
-    are_best_first(hits, least)
-  }
-
-  claim if taxonomy.items_like(item, limit, least) returns hits {
-    are_best_first(hits, least) and every hit in hits { hit.item != item }
-  }
-}
-
-spec fn are_best_first(hits: [Lookalike], least: F64) -> Bool {
-  every j, later in hits {
-    later.resemblance.score >= least and every i in 0..j {
-      hits[i].resemblance.score >= later.resemblance.score and hits[i].item != later.item
-    }
-  }
-}
-
-// Take any item that a ranking left out, and ask for its resemblance. It's no more than any hit's.
-pub proof fn no_closer_item_is_left_out(
-  taxonomy: Taxonomy,
-  query: List<Text>,
-  limit: Size,
-  least: F64,
-  item: Text,
-  tags: List<Text>,
-) {
-  claim if taxonomy.item_names.position(item) is some(at)
-      and tag_set(taxonomy.hierarchy, tags) returns kept
-      and kept == taxonomy.item_tags[at]
-      and taxonomy.resemblance(query, tags) returns missed
-      and taxonomy.rank_by_resemblance(query, limit, least) returns hits
-      and not hits.any(hit => hit.item == item) {
-    every hit in hits { missed.score <= hit.resemblance.score }
-  }
-
-  if taxonomy.item_names.position(item) is some(at)
-      and tag_set(taxonomy.hierarchy, query) returns asked
-      and taxonomy.rank_by_resemblance(query, limit, least) returns hits
-      and not hits.any(hit => hit.item == item) {
-    left_out_is_no_closer(taxonomy, Search { query: asked, limit, least }, hits, at)
-  }
-}
-
-// The same holds for the items like a given one, apart from that item.
-pub proof fn no_more_alike_item_is_left_out(
-  taxonomy: Taxonomy,
-  asked: Text,
-  limit: Size,
-  least: F64,
-  item: Text,
-) {
-  require item != asked
-
-  claim if taxonomy.item_names.position(asked) is some(own)
-      and taxonomy.item_names.position(item) is some(at)
-      and taxonomy.items_like(asked, limit, least) returns hits
-      and not hits.any(hit => hit.item == item) {
-    every hit in hits {
-      taxonomy.item_resemblance(taxonomy.item_tags[own], at) <= hit.resemblance.score
-    }
-  }
-
-  if taxonomy.item_names.position(asked) is some(own)
-      and taxonomy.item_names.position(item) is some(at)
-      and taxonomy.items_like(asked, limit, least) returns hits
-      and not hits.any(hit => hit.item == item) {
-    search = Search { query: taxonomy.item_tags[own], limit, least, skipped: own }
-    left_out_is_no_closer(taxonomy, search, hits, at)
-  }
-}
-
-proof fn left_out_is_no_closer(taxonomy: Taxonomy, search: Search, hits: [Lookalike], item: Int) {
-  require taxonomy.are_lookalikes(search, hits)
-  require 0 <= item < taxonomy.item_tags.size and item != search.skipped
-  require every hit in hits { taxonomy.item_named(hit.item) != item }
-  claim every hit in hits {
-    taxonomy.item_resemblance(search.query, item) <= hit.resemblance.score
-  }
-
-  if not taxonomy.is_related(search.query, item) {
-    unrelated_is_unlike(taxonomy, search.query, item)
-  }
-}
-
-// So leaving out an item that shares no ancestor never favors a worse one.
-proof fn unrelated_is_unlike(taxonomy: Taxonomy, query: [Concept], item: Int) {
-  require 0 <= item < taxonomy.item_tags.size and not taxonomy.is_related(query, item)
-  claim taxonomy.item_resemblance(query, item) == 0.0
-
-  tags = taxonomy.item_tags[item]
-  prove every concept in 0..taxonomy.counts.size { taxonomy.spec_worth(concept) >= 0 } by {
-    ancestor_is_worth_no_more(taxonomy, concept, concept)
-  }
-
-  prove every tag in query { taxonomy.best_score(tag, tags) == 0 }
-  prove every tag in tags { taxonomy.best_score(tag, query) == 0 }
-  prove taxonomy.total_score(query, tags) == 0 and taxonomy.total_score(tags, query) == 0
 }

@@ -9,7 +9,7 @@ pub module
 must only panic explicitly
 
 part worth, matching, ranking, resemblance, lookalikes, laws
-part laws/implied_tags, laws/removing
+part laws/implied_tags, laws/order, laws/removing
 
 import ./ancestry {
   add_ancestors, adds_nothing, ancestors, are_known, blames_first_unknown, concept_named,
