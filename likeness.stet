@@ -8,8 +8,10 @@ pub module
 // A claim says nothing of a call that panics, so each index and sum has to be proved safe.
 must only panic explicitly
 
-part worth, matching, ranking, resemblance, lookalikes, laws
-part laws/implied_tags, laws/order, laws/removing
+part worth, matching, ranking, resemblance, lookalikes
+
+// These hold rules about what a caller sees, most of which compare two calls. They're only proofs.
+part laws/implied_tags, laws/like_itself, laws/ranges, laws/order, laws/removing
 
 import ./ancestry {
   add_ancestors, adds_nothing, ancestors, are_known, blames_first_unknown, concept_named,

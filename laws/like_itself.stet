@@ -1,5 +1,4 @@
-// Rules about what a caller sees, most of which compare two calls. This file is only here for its
-// proofs.
+// Nothing is more like another than it's like itself (rule 5 of NOTES.md).
 
 part of likeness
 
@@ -17,63 +16,6 @@ pub proof fn is_most_like_itself(taxonomy: Taxonomy, a: Text, b: Text) {
   if names.position(a) is some(first) and names.position(b) is some(second) {
     shares_most_with_itself(taxonomy, first, second)
     bits_keep_order(taxonomy.best_score(first, [second]), taxonomy.best_score(first, [first]))
-  }
-}
-
-proof fn shares_most_with_itself(taxonomy: Taxonomy, a: Concept, b: Concept) {
-  claim taxonomy.best_score(a, [b]) <= taxonomy.best_score(a, [a])
-  claim taxonomy.best_score(a, [b]) == taxonomy.best_score(b, [a])
-}
-
-// A score that a caller is shown is never negative, and concepts that share nothing score just 0.
-pub proof fn scores_start_at_zero(taxonomy: Taxonomy, a: Text, b: Text) {
-  claim if taxonomy.information(a) returns bits { bits >= 0.0 }
-  claim if taxonomy.similarity(a, b) returns score { score >= 0.0 }
-  claim if taxonomy.similarity(a, b) returns score
-      and taxonomy.common_ancestor(a, b) returns ancestor
-      and ancestor is none {
-    score == 0.0
-  }
-
-  names = taxonomy.hierarchy.names
-  if names.position(a) is some(first) and names.position(b) is some(second) {
-    bits_keep_order(0, taxonomy.best_score(first, [second]))
-  }
-}
-
-// In a search for dog, nothing scores more than dog is worth, and anything that's tagged dog or
-// spaniel scores all of that.
-pub proof fn nothing_beats_what_was_asked_for(
-  taxonomy: Taxonomy,
-  query: List<Text>,
-  tags: List<Text>,
-) {
-  require query.size == 1
-
-  spec hierarchy = taxonomy.hierarchy
-  spec wanted = numbered(hierarchy, query)[0]
-
-  claim if taxonomy.compare(query, tags) returns comparison
-      and taxonomy.information(query[0]) returns bits {
-    comparison.score <= bits
-      and if falls_under(hierarchy, numbered(hierarchy, tags), wanted) { comparison.score == bits }
-  }
-
-  if tag_set(hierarchy, query) returns asked and tag_set(hierarchy, tags) returns kept {
-    prove asked.has(wanted)
-    prove asked == [wanted]
-    own_worth_is_best(taxonomy, wanted, kept)
-    bits_keep_order(taxonomy.best_score(wanted, kept), taxonomy.spec_worth(wanted))
-  }
-}
-
-// A resemblance is from 0 to 1, and exactly the same either way round.
-pub proof fn resemblance_is_mutual(taxonomy: Taxonomy, a: List<Text>, b: List<Text>) {
-  claim if taxonomy.resemblance(a, b) returns there { 0.0 <= there.score <= 1.0 }
-  claim if taxonomy.resemblance(a, b) returns there and taxonomy.resemblance(b, a) returns back {
-    identical(there.score, back.score)
-      and identical(there.first.coverage, back.second.coverage)
-      and identical(there.second.coverage, back.first.coverage)
   }
 }
 
@@ -112,6 +54,13 @@ pub proof fn resembles_itself_fully(taxonomy: Taxonomy, tags: List<Text>, at: Si
     worth_includes_ancestors(taxonomy, kept, concept)
     covers_itself(taxonomy, kept)
   }
+}
+
+// The rest of this file is for the laws above.
+
+proof fn shares_most_with_itself(taxonomy: Taxonomy, a: Concept, b: Concept) {
+  claim taxonomy.best_score(a, [b]) <= taxonomy.best_score(a, [a])
+  claim taxonomy.best_score(a, [b]) == taxonomy.best_score(b, [a])
 }
 
 proof fn covers_itself(taxonomy: Taxonomy, tags: [Concept]) {
