@@ -8,7 +8,7 @@ pub module
 // A claim says nothing of a call that panics, so each index and sum has to be proved safe.
 must only panic explicitly
 
-part worth, matching, ranking, resemblance, lookalikes
+part worth, matching, resemblance, ranking, ranking_one_way, ranking_by_resemblance
 
 // These hold rules about what a caller sees, most of which compare two calls. They're only proofs.
 part laws/implied_tags, laws/like_itself, laws/ranges, laws/order, laws/removing
@@ -242,9 +242,9 @@ pub fn Taxonomy.rank(self, query: [Text], limit: Size) -> List<Hit> fails Proble
   claim terminates
   claim succeeds == every name in query { @hierarchy.names.has(name) }
   claim if fails refusal { blames_first_unknown(@hierarchy, query, refusal) }
-  claim if succeeds { @are_best_hits(tag_set(@hierarchy, query), limit, result) }
+  claim if succeeds { @are_hits_one_way(tag_set(@hierarchy, query), limit, result) }
 
-  @best_hits(tag_set(@hierarchy, query), limit)
+  @hits_one_way(tag_set(@hierarchy, query), limit)
 }
 
 // Compares two sets of tags both ways, so a tag on either side that finds no good partner lowers
@@ -283,12 +283,12 @@ pub fn Taxonomy.rank_by_resemblance(self, query: [Text], limit: Size, least: F64
   }
 
   claim if succeeds {
-    @are_lookalikes(Search { query: tag_set(@hierarchy, query), limit, least }, result)
+    @are_hits_by_resemblance(Search { query: tag_set(@hierarchy, query), limit, least }, result)
   }
 
   asked = tag_set(@hierarchy, query)
   check_least(least)
-  @lookalikes(Search { query: asked, limit, least })
+  @hits_by_resemblance(Search { query: asked, limit, least })
 }
 
 // Ranks as `rank_by_resemblance` does, with this item's tags as the query. The item itself is left
@@ -307,12 +307,15 @@ pub fn Taxonomy.items_like(self, item: Str, limit: Size, least: F64) -> List<Loo
 
   claim if succeeds {
     @item_names.position(item) is some(own)
-      and @are_lookalikes(Search { query: @item_tags[own], limit, least, skipped: own }, result)
+      and @are_hits_by_resemblance(
+        Search { query: @item_tags[own], limit, least, skipped: own },
+        result,
+      )
   }
 
   own = @item_names.position(item) else fail :unknown_item(item)
   check_least(least)
-  @lookalikes(Search { query: @item_tags[own], limit, least, skipped: own })
+  @hits_by_resemblance(Search { query: @item_tags[own], limit, least, skipped: own })
 }
 
 // The public calls end here.

@@ -1,102 +1,14 @@
-// Finds the items that best answer a query. Each query tag takes one pass over the hierarchy and
-// one over the items' tags, and then one more walk to explain just the items that are chosen.
+// What the two rankings share. ranking_one_way.stet and ranking_by_resemblance.stet each take the
+// same three steps, in functions whose names end as the file's does:
+// 1. `candidates_…` scores the items. It starts from their totals, for which each query tag takes
+//    one pass over the hierarchy and one over the items' tags.
+// 2. `best_items_…` sorts the candidates, and keeps as many as the limit allows.
+// 3. `hits_…` finds the matches of just those items, by one more walk for each query tag.
 
 part of likeness
 
 // Stands for the score of something that shares no ancestor, which is worse than any real score.
 const unrelated = -1
-
-data Candidate { item: Int, score: Score }
-
-fn Taxonomy.best_hits(self, query: [Concept], limit: Size) -> List<Hit> {
-  proved require are_known(@hierarchy, query)
-  claim @are_best_hits(query, limit, result)
-
-  items = @best_items(query, limit)
-  by_tag = query.map(tag => @pairings_with_items(tag, items))
-  var hits = List<Hit>()
-  for done, item in items {
-    invariant hits.size == done
-    invariant every at in 0..done {
-      @item_of(hits[at]) == items[at] and @is_explained(query, hits[at])
-    }
-
-    pairings = by_tag.map(by_item => by_item[done])
-    Comparison { score, matches } = @explain(query, @item_tags[item], pairings)
-    hits.push(Hit { item: @item_names.key_at(item), score, matches })
-  }
-
-  hits
-}
-
-// Finds a query tag's best pairing with each item. Two concepts share the same ancestors either way
-// round, so this asks for all of the items' tags at once, and they share one walk.
-fn Taxonomy.pairings_with_items(self, tag: Concept, items: [Int]) -> List<Pairing?> {
-  proved require 0 <= tag < @counts.size and every item in items { 0 <= item < @item_tags.size }
-  claim result.size == items.size
-  claim every at, item in items { @is_best_pairing(tag, @item_tags[item], result[at]) }
-
-  turned = @pairings(@tags_of(items), [tag])
-  items.map(item => @pair_with_item(tag, @item_tags[item], turned))
-}
-
-fn Taxonomy.tags_of(self, items: [Int]) -> List<Concept> {
-  proved require every item in items { 0 <= item < @item_tags.size }
-  claim are_known(@hierarchy, result)
-  claim every item in items {
-    every own in @item_tags[item] { result.has(own) }
-  }
-
-  var their_tags = List<Concept>()
-  for item in items { their_tags.extend(@item_tags[item]) }
-
-  their_tags
-}
-
-// `turned` has the pairing of each of the item's tags with the query tag.
-fn Taxonomy.pair_with_item(self, tag: Concept, tags: [Concept], turned: Pairings) -> Pairing? {
-  proved require every own in tags {
-    turned.has(own) and @is_best_pairing(own, [tag], turned[own])
-  }
-
-  claim @is_best_pairing(tag, tags, result)
-
-  @best_of(tags.filter_map(partner => Pairing { partner, ancestor: try turned[partner]?.ancestor }))
-}
-
-fn Taxonomy.best_items(self, query: [Concept], limit: Size) -> List<Int> {
-  proved require are_known(@hierarchy, query)
-  claim @are_best_items(query, limit, result)
-
-  var candidates = @candidates(query)
-  candidates.sort_by_int(candidate => -candidate.score)
-
-  // The sort is stable, so items that tie stay in the order in which they were added.
-  prove every j in 0..candidates.size {
-    every i in 0..j { @ranks_above(query, candidates[i].item, candidates[j].item) }
-  }
-
-  candidates.first_items(limit).map(candidate => candidate.item)
-}
-
-// Returns the items that share an ancestor with some query tag, in the order they were added.
-fn Taxonomy.candidates(self, query: [Concept]) -> List<Candidate> {
-  proved require are_known(@hierarchy, query)
-  claim @are_candidates(query, @item_tags.size, result)
-
-  var candidates = List<Candidate>()
-  totals = @totals(query)
-  for item, total in totals {
-    invariant @are_candidates(query, item, candidates)
-
-    if total != unrelated {
-      proof total_is_in_range(self, query, @item_tags[item])
-      candidates.push(Candidate { item, score: mean(total, query.size) })
-    }
-  }
-
-  candidates
-}
 
 // For each item, the sum of the query tags' best scores.
 fn Taxonomy.totals(self, query: [Concept]) -> List<Int> {
@@ -155,68 +67,49 @@ fn highest(scores: [Int], concepts: [Concept]) -> Int {
   best
 }
 
-// The rest of this file is for the claims above, and is never built.
+// Finds a query tag's best pairing with each item. Two concepts share the same ancestors either way
+// round, so this asks for all of the items' tags at once, and they share one walk.
+fn Taxonomy.pairings_with_items(self, tag: Concept, items: [Int]) -> List<Pairing?> {
+  proved require 0 <= tag < @counts.size and every item in items { 0 <= item < @item_tags.size }
+  claim result.size == items.size
+  claim every at, item in items { @is_best_pairing(tag, @item_tags[item], result[at]) }
 
-spec fn Taxonomy.are_best_hits(self, query: [Concept], limit: Int, hits: [Hit]) -> Bool {
-  @are_best_items(query, limit, hits.map(hit => @item_of(hit)))
-    and every hit in hits { @is_explained(query, hit) }
+  turned = @pairings(@tags_of(items), [tag])
+  items.map(item => @pair_with_item(tag, @item_tags[item], turned))
 }
 
-spec fn Taxonomy.item_of(self, hit: Hit) -> Int { @item_names.position(hit.item) else -1 }
+fn Taxonomy.tags_of(self, items: [Int]) -> List<Concept> {
+  proved require every item in items { 0 <= item < @item_tags.size }
+  claim are_known(@hierarchy, result)
+  claim every item in items {
+    every own in @item_tags[item] { result.has(own) }
+  }
 
-spec fn Taxonomy.is_explained(self, query: [Concept], hit: Hit) -> Bool {
-  @item_tags.get(@item_of(hit)) is some(tags)
-    and @explains(query, tags, Comparison { score: hit.score, matches: hit.matches })
+  var their_tags = List<Concept>()
+  for item in items { their_tags.extend(@item_tags[item]) }
+
+  their_tags
 }
 
-// The items are in order, and a related one is only left out if `limit` others rank above it.
-spec fn Taxonomy.are_best_items(self, query: [Concept], limit: Int, items: [Int]) -> Bool {
-  items.size <= limit
-    and (every item in items { @is_related(query, item) })
-    and (every j in 0..items.size {
-      every i in 0..j { @ranks_above(query, items[i], items[j]) }
-    })
-    and every other in 0..@item_tags.size {
-      if @is_related(query, other) and not items.has(other) {
-        items.size == limit and every item in items { @ranks_above(query, item, other) }
-      }
-    }
+// `turned` has the pairing of each of the item's tags with the query tag.
+fn Taxonomy.pair_with_item(self, tag: Concept, tags: [Concept], turned: Pairings) -> Pairing? {
+  proved require every own in tags {
+    turned.has(own) and @is_best_pairing(own, [tag], turned[own])
+  }
+
+  claim @is_best_pairing(tag, tags, result)
+
+  @best_of(tags.filter_map(partner => Pairing { partner, ancestor: try turned[partner]?.ancestor }))
 }
 
-spec fn Taxonomy.ranks_above(self, query: [Concept], item: Int, other: Int) -> Bool {
-  (score, other_score) = (@item_score(query, item), @item_score(query, other))
-  score > other_score or (score == other_score and item < other)
-}
+// The rest of this file is for claims, and is never built.
 
-spec fn Taxonomy.item_score(self, query: [Concept], item: Int) -> Int {
-  if 0 <= item < @item_tags.size { @mean_score(query, @item_tags[item]) } else { unrelated }
-}
+spec fn Taxonomy.item_named(self, name: Text) -> Int { @item_names.position(name) else -1 }
 
 spec fn Taxonomy.is_related(self, query: [Concept], item: Int) -> Bool {
   0 <= item < @item_tags.size and any tag in query {
     @best_among(tag, @item_tags[item], @counts.size) != unrelated
   }
-}
-
-spec fn Taxonomy.are_candidates(
-  self,
-  query: [Concept],
-  size: Int,
-  candidates: [Candidate],
-) -> Bool {
-  (every each in candidates {
-    each.item < size
-      and @is_related(query, each.item)
-      and each.score == @item_score(query, each.item)
-  })
-    and (every j in 0..candidates.size {
-      every i in 0..j { candidates[i].item < candidates[j].item }
-    })
-    and every item in 0..size {
-      if @is_related(query, item) {
-        any each in candidates { each.item == item }
-      }
-    }
 }
 
 spec fn Taxonomy.are_totals(self, query: [Concept], totals: [Int]) -> Bool {
@@ -273,13 +166,5 @@ proof fn own_or_inherited(
     taxonomy.is_shared(concept, tags, ancestor)
       == ((ancestor == concept and is_above)
         or any parent in parents { taxonomy.is_shared(parent, tags, ancestor) })
-  }
-}
-
-proof fn total_is_in_range(taxonomy: Taxonomy, query: [Concept], tags: [Concept]) {
-  claim taxonomy.total_score(query, tags) <= query.size * max_score
-
-  prove every concept, count in taxonomy.counts { taxonomy.spec_worth(concept) <= max_score } by {
-    rarer_is_stronger(count, count, taxonomy.item_tags.size)
   }
 }

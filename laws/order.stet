@@ -19,8 +19,8 @@ pub proof fn hits_are_best_first(
       and i < j < hits.size
       and tag_set(taxonomy.hierarchy, query) returns asked {
     bits_keep_order(
-      taxonomy.item_score(asked, taxonomy.item_of(hits[j])),
-      taxonomy.item_score(asked, taxonomy.item_of(hits[i])),
+      taxonomy.item_score(asked, taxonomy.item_named(hits[j].item)),
+      taxonomy.item_score(asked, taxonomy.item_named(hits[i].item)),
     )
   }
 }
@@ -42,7 +42,7 @@ pub proof fn hits_are_the_related_items(
   }
 
   claim if taxonomy.rank(query, limit) returns hits {
-    if hits.any(hit => taxonomy.item_of(hit) == item) {
+    if hits.any(hit => taxonomy.item_named(hit.item) == item) {
       shares_ancestor
     } else {
       hits.size == limit or not shares_ancestor
@@ -141,7 +141,7 @@ spec fn are_best_first(hits: [Lookalike], least: F64) -> Bool {
 }
 
 proof fn left_out_is_no_closer(taxonomy: Taxonomy, search: Search, hits: [Lookalike], item: Int) {
-  require taxonomy.are_lookalikes(search, hits)
+  require taxonomy.are_hits_by_resemblance(search, hits)
   require 0 <= item < taxonomy.item_tags.size and item != search.skipped
   require every hit in hits { taxonomy.item_named(hit.item) != item }
   claim every hit in hits {

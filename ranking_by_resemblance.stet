@@ -1,6 +1,6 @@
-// Finds the items that most resemble a query. The query's side costs what it does in `rank`. The
-// items' sides all come from up to two more passes over the hierarchy, and one over the items'
-// tags. Those only work out scores, and partners are found for just the items that are chosen.
+// The ranking by resemblance, which is that of `rank_by_resemblance` and `items_like`. It takes the
+// steps in ranking.stet, and the query's side costs what it does in `rank`. The items' sides all
+// come from up to two more passes over the hierarchy, and one over the items' tags.
 
 part of likeness
 
@@ -14,15 +14,15 @@ fn check_least(least: F64) fails Problem {
   if not (0.0 <= least <= 1.0) { fail :bad_least(least) }
 }
 
-fn Taxonomy.lookalikes(self, search: Search) -> List<Lookalike> {
+fn Taxonomy.hits_by_resemblance(self, search: Search) -> List<Lookalike> {
   proved require is_tag_set(@hierarchy, search.query)
-  claim @are_lookalikes(search, result)
+  claim @are_hits_by_resemblance(search, result)
 
   // Nothing shares an ancestor with no tags, so the passes below would find no hit.
   query = search.query
   if query.is_empty() { return [] }
 
-  items = @closest_items(search)
+  items = @best_items_by_resemblance(search)
   by_tag = query.map(tag => @pairings_with_items(tag, items))
   back = @pairings(@tags_of(items), query)
   var hits = List<Lookalike>()
@@ -44,11 +44,11 @@ fn Taxonomy.lookalikes(self, search: Search) -> List<Lookalike> {
   hits
 }
 
-fn Taxonomy.closest_items(self, search: Search) -> List<Int> {
+fn Taxonomy.best_items_by_resemblance(self, search: Search) -> List<Int> {
   proved require are_known(@hierarchy, search.query)
-  claim @are_closest_items(search, result)
+  claim @are_best_by_resemblance(search, result)
 
-  var contenders = @contenders(search)
+  var contenders = @candidates_by_resemblance(search)
   spec unsorted = contenders
   sort_closest_first(edit contenders)
   proof closest_are_enough(self, search, @item_tags.size, unsorted, contenders)
@@ -67,7 +67,7 @@ fn sort_closest_first(edit contenders: List<Contender>) {
 
 // Returns the items that may be hits. Sorting every item would take longer than scoring it, so the
 // list is cut back to the limit whenever it grows to more than twice that.
-fn Taxonomy.contenders(self, search: Search) -> List<Contender> {
+fn Taxonomy.candidates_by_resemblance(self, search: Search) -> List<Contender> {
   proved require are_known(@hierarchy, search.query)
   claim @are_contenders(search, @item_tags.size, result)
 
@@ -149,12 +149,10 @@ spec fn blames_least(least: F64, refusal: Problem) -> Bool {
   refusal is :bad_least(culprit) and identical(culprit, least)
 }
 
-spec fn Taxonomy.are_lookalikes(self, search: Search, hits: [Lookalike]) -> Bool {
-  @are_closest_items(search, hits.map(hit => @item_named(hit.item)))
+spec fn Taxonomy.are_hits_by_resemblance(self, search: Search, hits: [Lookalike]) -> Bool {
+  @are_best_by_resemblance(search, hits.map(hit => @item_named(hit.item)))
     and every hit in hits { @is_measured(search.query, hit) }
 }
-
-spec fn Taxonomy.item_named(self, name: Text) -> Int { @item_names.position(name) else -1 }
 
 spec fn Taxonomy.is_measured(self, query: [Concept], hit: Lookalike) -> Bool {
   @item_tags.get(@item_named(hit.item)) is some(tags)
@@ -162,15 +160,16 @@ spec fn Taxonomy.is_measured(self, query: [Concept], hit: Lookalike) -> Bool {
 }
 
 // The items are in order, and one that qualifies is only left out if `limit` others are closer.
-spec fn Taxonomy.are_closest_items(self, search: Search, items: [Int]) -> Bool {
+spec fn Taxonomy.are_best_by_resemblance(self, search: Search, items: [Int]) -> Bool {
   items.size <= search.limit
     and (every item in items { @qualifies(search, item) })
     and (every j in 0..items.size {
-      every i in 0..j { @is_closer(search.query, items[i], items[j]) }
+      every i in 0..j { @is_above_by_resemblance(search.query, items[i], items[j]) }
     })
     and every other in 0..@item_tags.size {
       if @qualifies(search, other) and not items.has(other) {
-        items.size == search.limit and every item in items { @is_closer(search.query, item, other) }
+        items.size == search.limit
+          and every item in items { @is_above_by_resemblance(search.query, item, other) }
       }
     }
 }
@@ -181,7 +180,7 @@ spec fn Taxonomy.qualifies(self, search: Search, item: Int) -> Bool {
     and @item_resemblance(search.query, item) >= search.least
 }
 
-spec fn Taxonomy.is_closer(self, query: [Concept], item: Int, other: Int) -> Bool {
+spec fn Taxonomy.is_above_by_resemblance(self, query: [Concept], item: Int, other: Int) -> Bool {
   (score, other_score) = (@item_resemblance(query, item), @item_resemblance(query, other))
   score > other_score or (score == other_score and item < other)
 }
@@ -201,7 +200,7 @@ spec fn Taxonomy.are_contenders(self, search: Search, size: Int, contenders: [Co
     and every item in 0..size {
       if @is_dropped(search, contenders, item) {
         contenders.size >= search.limit
-          and every each in contenders { @is_closer(search.query, each.item, item) }
+          and every each in contenders { @is_above_by_resemblance(search.query, each.item, item) }
       }
     }
 }
