@@ -8,7 +8,7 @@ pub module
 // A claim says nothing of a call that panics, so each index and sum has to be proved safe.
 must only panic explicitly
 
-part worth, matching, resemblance, ranking, ranking_one_way, ranking_by_resemblance
+part worth, matching, resemblance, shortlist, ranking, ranking_one_way, ranking_by_resemblance
 
 // These hold rules about what a caller sees, most of which compare two calls. They're only proofs.
 part laws/implied_tags, laws/like_itself, laws/ranges, laws/order, laws/removing

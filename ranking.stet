@@ -106,6 +106,39 @@ fn Taxonomy.pair_with_item(self, tag: Concept, tags: [Concept], turned: Pairings
 
 spec fn Taxonomy.item_named(self, name: Text) -> Int { @item_names.position(name) else -1 }
 
+// The items are in order, and one that qualifies is only left out if `limit` others are above it.
+spec fn Taxonomy.are_best_items(
+  self,
+  limit: Int,
+  items: [Int],
+  qualifies: fn(Int) -> Bool,
+  is_above: fn(Int, Int) -> Bool,
+) -> Bool {
+  items.size <= limit
+    and (every item in items { qualifies(item) })
+    and (every j in 0..items.size {
+      every i in 0..j { is_above(items[i], items[j]) }
+    })
+    and every other in 0..@item_tags.size {
+      if qualifies(other) and not items.has(other) {
+        items.size == limit and every item in items { is_above(item, other) }
+      }
+    }
+}
+
+// Of the first `size` items, just those that qualify are listed, in the order of their adding.
+spec fn lists_in_order(size: Int, candidates: [Candidate], qualifies: fn(Int) -> Bool) -> Bool {
+  (every each in candidates { each.item < size and qualifies(each.item) })
+    and (every j in 0..candidates.size {
+      every i in 0..j { candidates[i].item < candidates[j].item }
+    })
+    and every item in 0..size {
+      if qualifies(item) {
+        any each in candidates { each.item == item }
+      }
+    }
+}
+
 spec fn Taxonomy.is_related(self, query: [Concept], item: Int) -> Bool {
   0 <= item < @item_tags.size and any tag in query {
     @best_among(tag, @item_tags[item], @counts.size) != unrelated

@@ -7,8 +7,6 @@ part of likeness
 // What a ranking is asked for. An item that's `skipped` is never a hit.
 data Search { query: List<Concept>, limit: Size, least: F64, skipped: Int? = none }
 
-data Contender { item: Int, score: F64 }
-
 fn check_least(least: F64) fails Problem {
   // A NaN fails both comparisons.
   if not (0.0 <= least <= 1.0) { fail :bad_least(least) }
@@ -48,37 +46,23 @@ fn Taxonomy.best_items_by_resemblance(self, search: Search) -> List<Int> {
   proved require are_known(@hierarchy, search.query)
   claim @are_best_by_resemblance(search, result)
 
-  var contenders = @candidates_by_resemblance(search)
-  spec unsorted = contenders
-  sort_closest_first(edit contenders)
-  proof closest_are_enough(self, search, @item_tags.size, unsorted, contenders)
-  contenders.first_items(search.limit).map(contender => contender.item)
+  @candidates_by_resemblance(search).best().map(candidate => candidate.item)
 }
 
-// The sort is stable, so items that tie stay in the order in which they were added.
-fn sort_closest_first(edit contenders: List<Contender>) {
-  proved require ties_are_in_order(contenders)
-  proved require every each in contenders { is_fraction(each.score) }
-  claim is_permutation(contenders, old contenders) and are_closest_first(contenders)
-
-  // Floats from 0 up are in the same order as their bits, which sort faster.
-  contenders.sort_by_int(contender => -Int(contender.score.bits()))
-}
-
-// Returns the items that may be hits. Sorting every item would take longer than scoring it, so the
-// list is cut back to the limit whenever it grows to more than twice that.
-fn Taxonomy.candidates_by_resemblance(self, search: Search) -> List<Contender> {
+// Sorting every item would take longer than scoring it, so the candidates go through a shortlist.
+fn Taxonomy.candidates_by_resemblance(self, search: Search) -> Shortlist {
   proved require are_known(@hierarchy, search.query)
-  claim @are_contenders(search, @item_tags.size, result)
+  claim result.limit == search.limit
+  claim @are_candidates_by_resemblance(search, @item_tags.size, result.offered)
 
   (totals, scores) = @score_both_sides(search.query)
   worths = @worths()
   query_worth = total_of(worths, search.query)
   proof sums_are_the_totals(self, search.query, search.query, scores, worths)
-  var contenders = List<Contender>(), best_dropped = -1.0
+  var shortlist = Shortlist { limit: search.limit }
   for item, total in totals {
-    invariant @are_contenders(search, item, contenders)
-    invariant @is_cut_at(search, item, contenders, best_dropped)
+    invariant shortlist.limit == search.limit
+    invariant @are_candidates_by_resemblance(search, item, shortlist.offered)
 
     if total == unrelated or item == search.skipped { continue }
     tags = @item_tags[item]
@@ -90,19 +74,13 @@ fn Taxonomy.candidates_by_resemblance(self, search: Search) -> List<Contender> {
     score =
       midway(coverage(total, query_worth), coverage(total_of(scores, tags), total_of(worths, tags)))
 
-    // An item that only ties with one that was dropped comes after it.
-    if score >= search.least and score > best_dropped { contenders.push(Contender { item, score }) }
-    if contenders.size > 2 * search.limit {
-      spec full = contenders
-      prove @are_contenders(search, item + 1, full)
-      sort_closest_first(edit contenders)
-      proof closest_are_enough(self, search, item + 1, full, contenders)
-      best_dropped = contenders[search.limit].score
-      contenders.truncate(search.limit)
+    // Floats from 0 up are in the same order as their bits, which sort faster.
+    if score >= search.least {
+      shortlist.offer(Candidate { item, merit: Int(score.bits()) })
     }
   }
 
-  contenders
+  shortlist
 }
 
 // Returns each item's total against the query, and each category's best score among its tags.
@@ -159,19 +137,13 @@ spec fn Taxonomy.is_measured(self, query: [Concept], hit: Lookalike) -> Bool {
     and @is_resemblance(query, tags, hit.resemblance)
 }
 
-// The items are in order, and one that qualifies is only left out if `limit` others are closer.
 spec fn Taxonomy.are_best_by_resemblance(self, search: Search, items: [Int]) -> Bool {
-  items.size <= search.limit
-    and (every item in items { @qualifies(search, item) })
-    and (every j in 0..items.size {
-      every i in 0..j { @is_above_by_resemblance(search.query, items[i], items[j]) }
-    })
-    and every other in 0..@item_tags.size {
-      if @qualifies(search, other) and not items.has(other) {
-        items.size == search.limit
-          and every item in items { @is_above_by_resemblance(search.query, item, other) }
-      }
-    }
+  @are_best_items(
+    search.limit,
+    items,
+    item => @qualifies(search, item),
+    (item, other) => @is_above_by_resemblance(search.query, item, other),
+  )
 }
 
 spec fn Taxonomy.qualifies(self, search: Search, item: Int) -> Bool {
@@ -189,53 +161,14 @@ spec fn Taxonomy.item_resemblance(self, query: [Concept], item: Int) -> F64 {
   if 0 <= item < @item_tags.size { @spec_resemblance(query, @item_tags[item]) } else { 0.0 }
 }
 
-// Of the first `size` items, one that qualifies is only dropped if the list is full of closer ones.
-spec fn Taxonomy.are_contenders(self, search: Search, size: Int, contenders: [Contender]) -> Bool {
-  (every each in contenders {
-    each.item < size
-      and @qualifies(search, each.item)
-      and identical(each.score, @item_resemblance(search.query, each.item))
-  })
-    and ties_are_in_order(contenders)
-    and every item in 0..size {
-      if @is_dropped(search, contenders, item) {
-        contenders.size >= search.limit
-          and every each in contenders { @is_above_by_resemblance(search.query, each.item, item) }
-      }
-    }
-}
-
-// No contender is below the cut, and no dropped item is above it. The cut is negative unless the
-// list is full.
-spec fn Taxonomy.is_cut_at(
+spec fn Taxonomy.are_candidates_by_resemblance(
   self,
   search: Search,
   size: Int,
-  contenders: [Contender],
-  cut: F64,
+  candidates: [Candidate],
 ) -> Bool {
-  (cut < 0.0 or (cut >= 0.0 and contenders.size >= search.limit))
-    and (every each in contenders { each.score >= cut })
-    and every item in 0..size {
-      if @is_dropped(search, contenders, item) { @item_resemblance(search.query, item) <= cut }
-    }
-}
-
-spec fn Taxonomy.is_dropped(self, search: Search, contenders: [Contender], item: Int) -> Bool {
-  @qualifies(search, item) and every each in contenders { each.item != item }
-}
-
-spec fn ties_are_in_order(contenders: [Contender]) -> Bool {
-  every j in 0..contenders.size {
-    every i in 0..j {
-      contenders[i].score != contenders[j].score or contenders[i].item < contenders[j].item
-    }
-  }
-}
-
-spec fn are_closest_first(contenders: [Contender]) -> Bool {
-  ties_are_in_order(contenders) and every j in 0..contenders.size {
-    every i in 0..j { contenders[i].score >= contenders[j].score }
+  lists_in_order(size, candidates, item => @qualifies(search, item)) and every each in candidates {
+    each.merit == @item_resemblance(search.query, each.item).bits()
   }
 }
 
@@ -261,25 +194,4 @@ proof fn sums_are_the_totals(
   require taxonomy.are_best_scores(query, scores) and taxonomy.are_worths(worths)
   claim sum_at(scores, tags) == taxonomy.total_score(tags, query)
   claim sum_at(worths, tags) == taxonomy.total_worth(tags)
-}
-
-// Once the contenders are sorted, all but the first `limit` of them can be dropped.
-proof fn closest_are_enough(
-  taxonomy: Taxonomy,
-  search: Search,
-  size: Int,
-  unsorted: [Contender],
-  sorted: [Contender],
-) {
-  require taxonomy.are_contenders(search, size, unsorted)
-  require is_permutation(sorted, unsorted) and are_closest_first(sorted)
-
-  spec kept = sorted[..min(search.limit, sorted.size)]
-
-  claim taxonomy.are_contenders(search, size, kept)
-  claim if search.limit < sorted.size {
-    taxonomy.is_cut_at(search, size, kept, sorted[search.limit].score)
-  }
-
-  prove taxonomy.are_contenders(search, size, sorted)
 }

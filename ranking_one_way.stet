@@ -3,8 +3,6 @@
 
 part of likeness
 
-data Candidate { item: Int, score: Score }
-
 fn Taxonomy.hits_one_way(self, query: [Concept], limit: Size) -> List<Hit> {
   proved require are_known(@hierarchy, query)
   claim @are_hits_one_way(query, limit, result)
@@ -30,32 +28,22 @@ fn Taxonomy.best_items_one_way(self, query: [Concept], limit: Size) -> List<Int>
   proved require are_known(@hierarchy, query)
   claim @are_best_one_way(query, limit, result)
 
-  var candidates = @candidates_one_way(query)
-  candidates.sort_by_int(candidate => -candidate.score)
-
-  // The sort is stable, so items that tie stay in the order in which they were added.
-  prove every j in 0..candidates.size {
-    every i in 0..j {
-      @is_above_one_way(query, candidates[i].item, candidates[j].item)
-    }
-  }
-
-  candidates.first_items(limit).map(candidate => candidate.item)
+  best_candidates(@candidates_one_way(query), limit).map(candidate => candidate.item)
 }
 
 // Returns the items that share an ancestor with some query tag, in the order they were added.
 fn Taxonomy.candidates_one_way(self, query: [Concept]) -> List<Candidate> {
   proved require are_known(@hierarchy, query)
-  claim @are_candidates(query, @item_tags.size, result)
+  claim @are_candidates_one_way(query, @item_tags.size, result)
 
   var candidates = List<Candidate>()
   totals = @totals(query)
   for item, total in totals {
-    invariant @are_candidates(query, item, candidates)
+    invariant @are_candidates_one_way(query, item, candidates)
 
     if total != unrelated {
       proof total_is_in_range(self, query, @item_tags[item])
-      candidates.push(Candidate { item, score: mean(total, query.size) })
+      candidates.push(Candidate { item, merit: mean(total, query.size) })
     }
   }
 
@@ -74,18 +62,13 @@ spec fn Taxonomy.is_explained(self, query: [Concept], hit: Hit) -> Bool {
     and @explains(query, tags, Comparison { score: hit.score, matches: hit.matches })
 }
 
-// The items are in order, and a related one is only left out if `limit` others rank above it.
 spec fn Taxonomy.are_best_one_way(self, query: [Concept], limit: Int, items: [Int]) -> Bool {
-  items.size <= limit
-    and (every item in items { @is_related(query, item) })
-    and (every j in 0..items.size {
-      every i in 0..j { @is_above_one_way(query, items[i], items[j]) }
-    })
-    and every other in 0..@item_tags.size {
-      if @is_related(query, other) and not items.has(other) {
-        items.size == limit and every item in items { @is_above_one_way(query, item, other) }
-      }
-    }
+  @are_best_items(
+    limit,
+    items,
+    item => @is_related(query, item),
+    (item, other) => @is_above_one_way(query, item, other),
+  )
 }
 
 spec fn Taxonomy.is_above_one_way(self, query: [Concept], item: Int, other: Int) -> Bool {
@@ -97,25 +80,14 @@ spec fn Taxonomy.item_score(self, query: [Concept], item: Int) -> Int {
   if 0 <= item < @item_tags.size { @mean_score(query, @item_tags[item]) } else { unrelated }
 }
 
-spec fn Taxonomy.are_candidates(
+spec fn Taxonomy.are_candidates_one_way(
   self,
   query: [Concept],
   size: Int,
   candidates: [Candidate],
 ) -> Bool {
-  (every each in candidates {
-    each.item < size
-      and @is_related(query, each.item)
-      and each.score == @item_score(query, each.item)
-  })
-    and (every j in 0..candidates.size {
-      every i in 0..j { candidates[i].item < candidates[j].item }
-    })
-    and every item in 0..size {
-      if @is_related(query, item) {
-        any each in candidates { each.item == item }
-      }
-    }
+  lists_in_order(size, candidates, item => @is_related(query, item))
+    and every each in candidates { each.merit == @item_score(query, each.item) }
 }
 
 proof fn total_is_in_range(taxonomy: Taxonomy, query: [Concept], tags: [Concept]) {
