@@ -1,60 +1,65 @@
 // What the two rankings share. ranking_one_way.stet and ranking_by_resemblance.stet each take the
 // same three steps, in functions whose names end as the file's does:
-// 1. `candidates_…` scores the items. It starts from their totals, for which each query tag takes
-//    one pass over the hierarchy and one over the items' tags.
-// 2. `best_items_…` sorts the candidates, and keeps as many as the limit allows.
-// 3. `hits_…` finds the matches of just those items, by one more walk for each query tag.
+// 1. `candidates_…` scores the items. Each query tag takes one pass over the hierarchy, in
+//    `scores_against`, and one over the items' tags, in `add_scores`.
+// 2. `best_items_…` keeps as many of the best candidates as the limit allows (shortlist.stet).
+// 3. `hits_…` finds the matches of just those items. Each query tag takes one more walk, in
+//    `pairings_with_items`.
 
 part of likeness
 
 // Stands for the score of something that shares no ancestor, which is worse than any real score.
 const unrelated = -1
 
-// For each item, the sum of the query tags' best scores.
-fn Taxonomy.totals(self, query: [Concept]) -> List<Int> {
-  proved require are_known(@hierarchy, query)
-  claim @are_totals(query, result)
+// For each concept, the score of the best ancestor that it shares with the tag, or `unrelated`.
+fn Taxonomy.scores_against(self, tag: Concept) -> List<Int> {
+  proved require 0 <= tag < @counts.size
+  claim @are_scores_against(tag, result)
 
-  var totals = List.filled(@item_tags.size, unrelated)
-  for tag in query { @add_scores(tag, edit totals) }
+  above = ancestors(@hierarchy, [tag])
+  var scores = List.filled(@counts.size, unrelated)
+  for ancestor in above {
+    invariant every concept, score in scores {
+      score
+        == if above.has(concept) and not _rest.has(concept) {
+          @spec_worth(concept)
+        } else {
+          unrelated
+        }
+    }
 
-  totals
+    scores[ancestor] = @worth(ancestor)
+  }
+
+  // The best is the concept itself or the best of a parent, and parents have higher numbers.
+  spec own = scores
+  for concept in reverse 0..@counts.size {
+    invariant every later in 0..concept { scores[later] == own[later] }
+    invariant every done in concept..@counts.size {
+      scores[done] == @best_among(done, [tag], @counts.size)
+    }
+
+    inherited = highest(scores, @hierarchy.parents[concept])
+    proof own_or_inherited(self, concept, [tag], scores, inherited)
+    scores[concept] = max(scores[concept], inherited)
+  }
+
+  scores
 }
 
-fn Taxonomy.add_scores(self, tag: Concept, edit totals: List<Int>) {
+// Adds one query tag's best score to each item's total. A total stays `unrelated` until the item
+// shares an ancestor with some query tag.
+fn Taxonomy.add_scores(self, tag: Concept, scores: [Int], edit totals: List<Int>) {
   proved require 0 <= tag < @counts.size and totals.size == @item_tags.size
+  proved require @are_scores_against(tag, scores)
   claim totals.size == old totals.size
   claim every item, total in totals { total == @total_with(tag, item, (old totals)[item]) }
 
-  scores = @scores_against([tag])
   for item, tags in @item_tags {
     best = highest(scores, tags)
     proof best_of_tags(self, tag, tags, scores, best)
     if best != unrelated { totals[item] = plus(max(totals[item], 0), best) }
   }
-}
-
-// For each concept, the score of the best ancestor that it shares with the tags. That's either the
-// concept itself or the best of a parent, and parents have higher numbers.
-fn Taxonomy.scores_against(self, tags: [Concept]) -> List<Int> {
-  proved require are_known(@hierarchy, tags)
-  claim result.size == @counts.size
-  claim every concept, score in result { score == @best_among(concept, tags, @counts.size) }
-
-  above = ancestors(@hierarchy, tags)
-  var scores = List.filled(@counts.size, unrelated)
-  for concept in reverse 0..@counts.size {
-    invariant every done in concept..@counts.size {
-      scores[done] == @best_among(done, tags, @counts.size)
-    }
-
-    own = if above.has(concept) { @worth(concept) } else { unrelated }
-    inherited = highest(scores, @hierarchy.parents[concept])
-    proof own_or_inherited(self, concept, tags, scores, inherited)
-    scores[concept] = max(own, inherited)
-  }
-
-  scores
 }
 
 fn highest(scores: [Int], concepts: [Concept]) -> Int {
@@ -151,6 +156,11 @@ spec fn Taxonomy.are_totals(self, query: [Concept], totals: [Int]) -> Bool {
       and total >= unrelated
       and (total != unrelated) == @is_related(query, item)
   }
+}
+
+spec fn Taxonomy.are_scores_against(self, tag: Concept, scores: [Int]) -> Bool {
+  scores.size == @counts.size
+    and every concept, score in scores { score == @best_among(concept, [tag], @counts.size) }
 }
 
 spec fn Taxonomy.total_with(self, tag: Concept, item: Int, total: Int) -> Int {

@@ -1,11 +1,22 @@
 // The ranking by resemblance, which is that of `rank_by_resemblance` and `items_like`. It takes the
-// steps in ranking.stet, and the query's side costs what it does in `rank`. The items' sides all
-// come from up to two more passes over the hierarchy, and one over the items' tags.
+// steps in ranking.stet, but differs from the one-way ranking in three ways. It scores each item's
+// side as well as the query's, an item has to reach the least to be a candidate, and the candidates
+// go through a shortlist.
 
 part of likeness
 
 // What a ranking is asked for. An item that's `skipped` is never a hit.
 data Search { query: List<Concept>, limit: Size, least: F64, skipped: Int? = none }
+
+// What it takes to work out any item's resemblance to one query, without finding its partners.
+data ScoreTables {
+  // The query's side: its total against each item, or else `unrelated`, and its own total worth.
+  totals: List<Int>,
+  query_worth: Int,
+  // The items' side: each category's best score against the query, and its worth.
+  best_scores: List<Int>,
+  worths: List<Int>,
+}
 
 fn check_least(least: F64) fails Problem {
   // A NaN fails both comparisons.
@@ -55,27 +66,16 @@ fn Taxonomy.candidates_by_resemblance(self, search: Search) -> Shortlist {
   claim result.limit == search.limit
   claim @are_candidates_by_resemblance(search, @item_tags.size, result.offered)
 
-  (totals, scores) = @score_both_sides(search.query)
-  worths = @worths()
-  query_worth = total_of(worths, search.query)
-  proof sums_are_the_totals(self, search.query, search.query, scores, worths)
+  tables = @tables_for(search.query)
   var shortlist = Shortlist { limit: search.limit }
-  for item, total in totals {
+  for item, total in tables.totals {
     invariant shortlist.limit == search.limit
     invariant @are_candidates_by_resemblance(search, item, shortlist.offered)
 
     if total == unrelated or item == search.skipped { continue }
-    tags = @item_tags[item]
-    proof sums_are_the_totals(self, tags, search.query, scores, worths)
-
-    // Neither side scores more than it's worth.
-    proof total_is_within_worth(self, search.query, tags)
-    proof total_is_within_worth(self, tags, search.query)
-    score =
-      midway(coverage(total, query_worth), coverage(total_of(scores, tags), total_of(worths, tags)))
-
-    // Floats from 0 up are in the same order as their bits, which sort faster.
+    score = @item_resemblance(item, search.query, tables)
     if score >= search.least {
+      // Floats from 0 up are in the same order as their bits, which sort faster.
       shortlist.offer(Candidate { item, merit: Int(score.bits()) })
     }
   }
@@ -83,42 +83,55 @@ fn Taxonomy.candidates_by_resemblance(self, search: Search) -> Shortlist {
   shortlist
 }
 
-// Returns each item's total against the query, and each category's best score among its tags.
-fn Taxonomy.score_both_sides(self, query: [Concept]) -> (List<Int>, List<Int>) {
+// Each query tag's pass over the hierarchy serves both sides.
+fn Taxonomy.tables_for(self, query: [Concept]) -> ScoreTables {
   proved require are_known(@hierarchy, query)
-  claim @are_totals(query, result.0) and @are_best_scores(query, result.1)
+  claim @are_tables_for(query, result)
 
-  // For one tag, `totals` would only repeat this pass.
-  var scores = @scores_against(query)
-  totals = if query.size == 1 { @totals_of_one(query, scores) } else { @totals(query) }
-  for edit score in scores { score = max(score, 0) }
+  var totals = List.filled(@item_tags.size, unrelated)
 
-  (totals, scores)
-}
+  // These start at 0 and not `unrelated`, since they're added up for a coverage, to which a tag
+  // with no partner adds nothing.
+  var best_scores = List.filled(@counts.size, 0)
+  for done, tag in query {
+    invariant @are_totals(query[..done], totals) and @are_best_scores(query[..done], best_scores)
 
-fn Taxonomy.totals_of_one(self, query: [Concept], scores: [Int]) -> List<Int> {
-  proved require query.size == 1 and scores.size == @counts.size
-  proved require every concept, score in scores {
-    score == @best_among(concept, query, @counts.size)
+    scores = @scores_against(tag)
+    @add_scores(tag, scores, edit totals)
+    raise_to(edit best_scores, scores)
   }
 
-  claim @are_totals(query, result)
-
-  @item_tags.map(tags => {
-    best = highest(scores, tags)
-    proof best_of_tags(self, query[0], tags, scores, best)
-    best
-  })
+  ScoreTables { totals, query_worth: @total_worth(query), best_scores, worths: @worths() }
 }
 
-fn total_of(scores: [Int], concepts: [Concept]) -> Int {
-  proved require every concept in concepts { 0 <= concept < scores.size }
-  claim result == sum_at(scores, concepts)
+fn raise_to(edit best: List<Int>, scores: [Int]) {
+  proved require best.size == scores.size
+  claim best.size == scores.size
+  claim every at, score in best { score == max((old best)[at], scores[at]) }
 
-  var total = 0
-  for concept in concepts { total = plus(total, scores[concept]) }
+  for at, score in scores { best[at] = max(best[at], score) }
+}
 
-  total
+// The same number that `resemblance` gives for the query and the item's tags.
+fn Taxonomy.item_resemblance(self, item: Int, query: [Concept], tables: ScoreTables) -> F64 {
+  proved require are_known(@hierarchy, query) and @are_tables_for(query, tables)
+  proved require @is_related(query, item)
+  claim identical(result, @spec_item_resemblance(query, item))
+
+  tags = @item_tags[item]
+  var total = 0, worth = 0
+  for done, tag in tags {
+    invariant total == @total_score(tags[..done], query)
+      and worth == @spec_total_worth(tags[..done])
+
+    total = plus(total, tables.best_scores[tag])
+    worth = plus(worth, tables.worths[tag])
+  }
+
+  // Neither side scores more than it's worth.
+  proof total_is_within_worth(self, query, tags)
+  proof total_is_within_worth(self, tags, query)
+  midway(coverage(tables.totals[item], tables.query_worth), coverage(total, worth))
 }
 
 // The rest of this file is for the claims above, and is never built.
@@ -149,15 +162,15 @@ spec fn Taxonomy.are_best_by_resemblance(self, search: Search, items: [Int]) -> 
 spec fn Taxonomy.qualifies(self, search: Search, item: Int) -> Bool {
   item != search.skipped
     and @is_related(search.query, item)
-    and @item_resemblance(search.query, item) >= search.least
+    and @spec_item_resemblance(search.query, item) >= search.least
 }
 
 spec fn Taxonomy.is_above_by_resemblance(self, query: [Concept], item: Int, other: Int) -> Bool {
-  (score, other_score) = (@item_resemblance(query, item), @item_resemblance(query, other))
+  (score, other_score) = (@spec_item_resemblance(query, item), @spec_item_resemblance(query, other))
   score > other_score or (score == other_score and item < other)
 }
 
-spec fn Taxonomy.item_resemblance(self, query: [Concept], item: Int) -> F64 {
+spec fn Taxonomy.spec_item_resemblance(self, query: [Concept], item: Int) -> F64 {
   if 0 <= item < @item_tags.size { @spec_resemblance(query, @item_tags[item]) } else { 0.0 }
 }
 
@@ -168,30 +181,18 @@ spec fn Taxonomy.are_candidates_by_resemblance(
   candidates: [Candidate],
 ) -> Bool {
   lists_in_order(size, candidates, item => @qualifies(search, item)) and every each in candidates {
-    each.merit == @item_resemblance(search.query, each.item).bits()
+    each.merit == @spec_item_resemblance(search.query, each.item).bits()
   }
+}
+
+spec fn Taxonomy.are_tables_for(self, query: [Concept], tables: ScoreTables) -> Bool {
+  @are_totals(query, tables.totals)
+    and tables.query_worth == @spec_total_worth(query)
+    and @are_best_scores(query, tables.best_scores)
+    and @are_worths(tables.worths)
 }
 
 spec fn Taxonomy.are_best_scores(self, query: [Concept], scores: [Int]) -> Bool {
   scores.size == @counts.size
     and every concept, score in scores { score == @best_score(concept, query) }
-}
-
-spec fn sum_at(scores: [Int], concepts: [Concept]) -> Int {
-  concepts.sum(concept => score_at(scores, concept))
-}
-
-spec fn score_at(scores: [Int], concept: Int) -> Int { scores.get(concept) else 0 }
-
-proof fn sums_are_the_totals(
-  taxonomy: Taxonomy,
-  tags: [Concept],
-  query: [Concept],
-  scores: [Int],
-  worths: [Int],
-) {
-  require are_known(taxonomy.hierarchy, tags)
-  require taxonomy.are_best_scores(query, scores) and taxonomy.are_worths(worths)
-  claim sum_at(scores, tags) == taxonomy.total_score(tags, query)
-  claim sum_at(worths, tags) == taxonomy.total_worth(tags)
 }

@@ -1,5 +1,5 @@
 // The one-way ranking, which is `rank`'s. It takes the steps in ranking.stet. Every related item is
-// a candidate, and its score is the mean of the query tags' best matches.
+// a candidate, and its score is the mean of the query tags' best matches. They're all sorted.
 
 part of likeness
 
@@ -48,6 +48,17 @@ fn Taxonomy.candidates_one_way(self, query: [Concept]) -> List<Candidate> {
   }
 
   candidates
+}
+
+// For each item, the sum of the query tags' best scores, or `unrelated` if it has none.
+fn Taxonomy.totals(self, query: [Concept]) -> List<Int> {
+  proved require are_known(@hierarchy, query)
+  claim @are_totals(query, result)
+
+  var totals = List.filled(@item_tags.size, unrelated)
+  for tag in query { @add_scores(tag, @scores_against(tag), edit totals) }
+
+  totals
 }
 
 // The rest of this file is for the claims above, and is never built.

@@ -9,15 +9,8 @@ fn Taxonomy.side(self, tags: [Concept], others: [Concept], pairings: [Pairing?])
   claim @is_side(tags, others, result)
 
   (matches, total) = @matches_and_total(tags, others, pairings)
-  var worth = 0
-  for done, tag in tags {
-    invariant worth == @total_worth(tags[..done])
-
-    worth = plus(worth, @worth(tag))
-  }
-
   proof total_is_within_worth(self, tags, others)
-  Side { coverage: coverage(total, worth), matches }
+  Side { coverage: coverage(total, @total_worth(tags)), matches }
 }
 
 fn coverage(total: Int, worth: Int) -> F64 {
@@ -48,7 +41,7 @@ spec fn Taxonomy.is_resemblance(
 
 spec fn Taxonomy.is_side(self, tags: [Concept], others: [Concept], shown: Side) -> Bool {
   identical(shown.coverage, @spec_coverage(tags, others))
-    and @total_worth(tags) <= Int.max_value()
+    and @spec_total_worth(tags) <= Int.max_value()
     and shown.matches.size == tags.size
     and every at, tag in tags { @is_best_match(tag, others, shown.matches[at]) }
 }
@@ -61,7 +54,7 @@ spec fn Taxonomy.spec_resemblance(self, first: [Concept], second: [Concept]) -> 
 }
 
 spec fn Taxonomy.spec_coverage(self, tags: [Concept], others: [Concept]) -> F64 {
-  share(@total_score(tags, others), @total_worth(tags))
+  share(@total_score(tags, others), @spec_total_worth(tags))
 }
 
 // No call returns a share of numbers outside this range: a tag never scores more than it's worth,

@@ -12,6 +12,20 @@ fn Taxonomy.worth(self, concept: Concept) -> Score {
   worth_by_count(@counts[concept], @item_count())
 }
 
+fn Taxonomy.total_worth(self, tags: [Concept]) -> Int {
+  proved require are_known(@hierarchy, tags)
+  claim result == @spec_total_worth(tags)
+
+  var total = 0
+  for done, tag in tags {
+    invariant total == @spec_total_worth(tags[..done])
+
+    total = plus(total, @worth(tag))
+  }
+
+  total
+}
+
 // What each category is worth. A logarithm is slow, so categories with the same count share one.
 fn Taxonomy.worths(self) -> List<Int> {
   claim @are_worths(result)
@@ -37,7 +51,9 @@ spec fn Taxonomy.spec_worth(self, concept: Int) -> Int {
   }
 }
 
-spec fn Taxonomy.total_worth(self, tags: [Concept]) -> Int { tags.sum(tag => @spec_worth(tag)) }
+spec fn Taxonomy.spec_total_worth(self, tags: [Concept]) -> Int {
+  tags.sum(tag => @spec_worth(tag))
+}
 
 spec fn Taxonomy.are_worths(self, worths: [Int]) -> Bool {
   worths.size == @counts.size and every concept, worth in worths { worth == @spec_worth(concept) }
@@ -81,7 +97,7 @@ proof fn own_worth_is_best(taxonomy: Taxonomy, tag: Concept, tags: [Concept]) {
 // A set is worth at least as much as any category that it falls under.
 proof fn worth_includes_ancestors(taxonomy: Taxonomy, tags: [Concept], ancestor: Concept) {
   require are_known(taxonomy.hierarchy, tags) and falls_under(taxonomy.hierarchy, tags, ancestor)
-  claim taxonomy.spec_worth(ancestor) <= taxonomy.total_worth(tags)
+  claim taxonomy.spec_worth(ancestor) <= taxonomy.spec_total_worth(tags)
 
   prove every tag in tags { taxonomy.spec_worth(tag) >= 0 } by {
     ancestor_is_worth_no_more(taxonomy, tag, tag)
@@ -90,7 +106,7 @@ proof fn worth_includes_ancestors(taxonomy: Taxonomy, tags: [Concept], ancestor:
   // The prover can find this step by itself, but it's the reason that the claim holds.
   prove every tag in tags {
     if is_under(taxonomy.hierarchy, tag, ancestor) {
-      taxonomy.spec_worth(ancestor) <= taxonomy.spec_worth(tag) <= taxonomy.total_worth(tags)
+      taxonomy.spec_worth(ancestor) <= taxonomy.spec_worth(tag) <= taxonomy.spec_total_worth(tags)
     }
   } by {
     // The ancestor has all of the tag's items.
@@ -100,7 +116,7 @@ proof fn worth_includes_ancestors(taxonomy: Taxonomy, tags: [Concept], ancestor:
 
 proof fn total_is_within_worth(taxonomy: Taxonomy, tags: [Concept], others: [Concept]) {
   require are_known(taxonomy.hierarchy, tags)
-  claim 0 <= taxonomy.total_score(tags, others) <= taxonomy.total_worth(tags)
+  claim 0 <= taxonomy.total_score(tags, others) <= taxonomy.spec_total_worth(tags)
 
   prove every tag in tags { taxonomy.best_score(tag, others) <= taxonomy.spec_worth(tag) } by {
     own_worth_is_best(taxonomy, tag, others)

@@ -28,7 +28,7 @@ pub proof fn resembles_itself_most(taxonomy: Taxonomy, a: List<Text>, b: List<Te
   if taxonomy.resemblance(a, a) returns _
       and tag_set(taxonomy.hierarchy, a) returns ours
       and tag_set(taxonomy.hierarchy, b) returns theirs {
-    if taxonomy.total_worth(ours) == 0 {
+    if taxonomy.spec_total_worth(ours) == 0 {
       worthless_is_unlike(taxonomy, ours, theirs)
     } else {
       covers_itself(taxonomy, ours)
@@ -65,7 +65,8 @@ proof fn shares_most_with_itself(taxonomy: Taxonomy, a: Concept, b: Concept) {
 
 proof fn covers_itself(taxonomy: Taxonomy, tags: [Concept]) {
   require are_known(taxonomy.hierarchy, tags)
-  require taxonomy.total_worth(tags) != 0 and taxonomy.total_worth(tags) <= Int.max_value()
+  require taxonomy.spec_total_worth(tags) != 0
+    and taxonomy.spec_total_worth(tags) <= Int.max_value()
   claim taxonomy.spec_resemblance(tags, tags) == 1.0
 
   prove every tag in tags { taxonomy.best_score(tag, tags) == taxonomy.spec_worth(tag) } by {
@@ -77,7 +78,7 @@ proof fn covers_itself(taxonomy: Taxonomy, tags: [Concept]) {
 
 // Tags that are worth nothing have no ancestor that's worth more, so nothing scores against them.
 proof fn worthless_is_unlike(taxonomy: Taxonomy, tags: [Concept], others: [Concept]) {
-  require are_known(taxonomy.hierarchy, tags) and taxonomy.total_worth(tags) == 0
+  require are_known(taxonomy.hierarchy, tags) and taxonomy.spec_total_worth(tags) == 0
   claim taxonomy.spec_resemblance(tags, others) == 0.0
 
   prove every ancestor in 0..taxonomy.counts.size {

@@ -117,7 +117,7 @@ pub proof fn items_like_leaves_out_nothing_closer(
       and taxonomy.items_like(asked, limit, least) returns hits
       and not hits.any(hit => hit.item == item) {
     every hit in hits {
-      taxonomy.item_resemblance(taxonomy.item_tags[own], at) <= hit.resemblance.score
+      taxonomy.spec_item_resemblance(taxonomy.item_tags[own], at) <= hit.resemblance.score
     }
   }
 
@@ -145,7 +145,7 @@ proof fn left_out_is_no_closer(taxonomy: Taxonomy, search: Search, hits: [Lookal
   require 0 <= item < taxonomy.item_tags.size and item != search.skipped
   require every hit in hits { taxonomy.item_named(hit.item) != item }
   claim every hit in hits {
-    taxonomy.item_resemblance(search.query, item) <= hit.resemblance.score
+    taxonomy.spec_item_resemblance(search.query, item) <= hit.resemblance.score
   }
 
   if not taxonomy.is_related(search.query, item) {
@@ -156,7 +156,7 @@ proof fn left_out_is_no_closer(taxonomy: Taxonomy, search: Search, hits: [Lookal
 // So leaving out an item that shares no ancestor never favors a worse one.
 proof fn unrelated_is_unlike(taxonomy: Taxonomy, query: [Concept], item: Int) {
   require 0 <= item < taxonomy.item_tags.size and not taxonomy.is_related(query, item)
-  claim taxonomy.item_resemblance(query, item) == 0.0
+  claim taxonomy.spec_item_resemblance(query, item) == 0.0
 
   tags = taxonomy.item_tags[item]
   prove every concept in 0..taxonomy.counts.size { taxonomy.spec_worth(concept) >= 0 } by {
