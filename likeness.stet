@@ -320,8 +320,9 @@ pub fn Taxonomy.items_like(self, item: Str, limit: Size, least: F64) -> List<Loo
 
 // The public calls end here.
 
-// The concepts are a set, so each count changes just once.
-fn change_counts(edit counts: List<ItemCount>, concepts: Set<Concept>, change: Int) {
+// The concepts are a set, so each count changes just once. It's inlined to make `change` a
+// constant.
+inline fn change_counts(edit counts: List<ItemCount>, concepts: Set<Concept>, change: Int) {
   proved require every concept in concepts {
     0 <= concept < counts.size and 0 <= counts[concept] + change < 1 << 32
   }
