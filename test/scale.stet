@@ -6,57 +6,105 @@ import ./measures {
   Wrong, check, check_drawn_queries, check_item_time, check_query_time, drawn_categories, timed,
 }
 
+const category_count = 50_000
+const catalog_size = 1_000_000
+
 fn three_times(one_way: Duration) -> Duration { one_way * 3 }
 
+data Catalog {
+  taxonomy: Taxonomy,
+  categories: List<Category>,
+  // Five narrow tags. The last item, "exact", has just these.
+  query: List<Text>,
+  // Every thousandth item, with the tags that it was given.
+  mistagged: List<(Text, List<Text>)>,
+}
+
 fn large_catalog() {
-  (category_count, item_count) = (50_000, 1_000_000)
+  var catalog = million_items()
+
+  // These only read. They come first, since they count on the items being just the million.
+  catalog.check_rankings()
+  catalog.check_largest_sets()
+  catalog.check_query_limits()
+  catalog.print_times()
+
+  // These change the catalog, but none needs what another adds or takes off.
+  catalog.check_limits_with_new_items()
+  catalog.print_time_of_wide_item()
+  correct_items(edit catalog.taxonomy, catalog.mistagged)
+}
+
+fn million_items() -> Catalog {
   var rng = random.new(1)
   categories = drawn_categories(category_count, edit rng)
   var taxonomy = timed("50,000 categories", () => Taxonomy.new(categories))
-  query = List.filled_by(5, at => "c{category_count - 1 - at}")
   var mistagged = List<(Text, List<Text>)>()
   timed("1,000,000 items of five tags", () => {
-    for item in 1..item_count {
+    for item in 1..catalog_size {
       tags = List.filled_by(5, _ => "c{rng.below(category_count)}")
       taxonomy.add("i{item}", tags)
       if item % 1_000 == 1 { mistagged.push(("i{item}", tags)) }
     }
   })
 
+  query = List.filled_by(5, at => "c{category_count - 1 - at}")
   taxonomy.add("exact", query)
-  check(taxonomy.count("c0") == item_count, "the root's count")
+  Catalog { taxonomy, categories, query, mistagged }
+}
 
-  best = timed("the best ten for five tags", () => taxonomy.rank(query, 10))
+fn Catalog.names(self) -> List<Text> { @categories.map(category => category.name) }
+
+fn Catalog.check_rankings(self) {
+  check(@taxonomy.count("c0") == catalog_size, "the root's count")
+
+  best = @taxonomy.rank(@query, 10)
   check(best.size == 10 and best[0].item == "exact", "the best item")
-  many = timed("the best 100,000", () => taxonomy.rank(query, 100_000))
-  check(many[..10] == best, "a longer ranking's start")
+  check(@taxonomy.rank(@query, 100_000)[..10] == best, "a longer ranking's start")
 
-  closest =
-    timed("the ten that most resemble them", () => taxonomy.rank_by_resemblance(query, 10, 0.0))
+  closest = @taxonomy.rank_by_resemblance(@query, 10, 0.0)
   check(closest.size == 10 and closest[0].item == "exact", "the closest item")
   check(closest[0].resemblance.score == 1.0, "a perfect match")
-  more = timed("the closest 100,000", () => taxonomy.rank_by_resemblance(query, 100_000, 0.0))
+
+  more = @taxonomy.rank_by_resemblance(@query, 100_000, 0.0)
   check(more[..10] == closest, "a longer ranking by resemblance's start")
+  check(@taxonomy.items_like("exact", 10, 0.0) == more[1..11], "the items like an item")
+}
 
-  for size in [0, 1, 5] { check_query_time(taxonomy, query[..size], three_times) }
+fn Catalog.check_largest_sets(self) {
+  all = @names()
+  matches = @taxonomy.compare(all, all).matches
+  check(matches.all(each => each.via?.partner == each.tag), "a set against itself")
+  check(@taxonomy.resemblance(all, all).score == 1.0, "a set's resemblance to itself")
+}
 
-  like = timed("the ten most like an item", () => taxonomy.items_like("exact", 10, 0.0))
-  check(like == more[1..11], "the items like an item")
+fn Catalog.check_query_limits(self) {
+  for size in [0, 1, 5] { check_query_time(@taxonomy, @query[..size], three_times) }
+}
 
-  all = categories.map(category => category.name)
-  comparison = timed("every category against every category", () => taxonomy.compare(all, all))
-  check(comparison.matches.all(each => each.via?.partner == each.tag), "a set against itself")
-  resemblance = timed("the same, both ways", () => taxonomy.resemblance(all, all))
-  check(resemblance.score == 1.0, "a set's resemblance to itself")
+// These are the times for README.md, which no limit applies to.
+fn Catalog.print_times(self) {
+  _ = timed("the best ten for five tags", () => @taxonomy.rank(@query, 10))
+  _ = timed("the best 100,000", () => @taxonomy.rank(@query, 100_000))
+  _ = timed("the ten that most resemble them", () => @taxonomy.rank_by_resemblance(@query, 10, 0.0))
+  _ = timed("the closest 100,000", () => @taxonomy.rank_by_resemblance(@query, 100_000, 0.0))
+  _ = timed("the ten most like an item", () => @taxonomy.items_like("exact", 10, 0.0))
 
-  taxonomy.add("blank", [])
-  check_item_time(taxonomy, "blank", [], three_times)
-  check_drawn_queries(edit taxonomy, categories, [1, 2], three_times)
+  all = @names()
+  _ = timed("every category against every category", () => @taxonomy.compare(all, all))
+  _ = timed("the same, both ways", () => @taxonomy.resemblance(all, all))
+}
 
-  taxonomy.add("wide", categories.last_items(200).map(category => category.name))
-  _ = timed("the ten most like an item of 200 tags", () => taxonomy.items_like("wide", 10, 0.0))
+// `items_like` can only be asked about an item, so each set of tags that's tried is added as one.
+fn Catalog.check_limits_with_new_items(edit self) {
+  @taxonomy.add("blank", [])
+  check_item_time(@taxonomy, "blank", [], three_times)
+  check_drawn_queries(edit @taxonomy, @categories, [1, 2], three_times)
+}
 
-  correct_items(edit taxonomy, mistagged)
+fn Catalog.print_time_of_wide_item(edit self) {
+  @taxonomy.add("wide", @names().last_items(200))
+  _ = timed("the ten most like an item of 200 tags", () => @taxonomy.items_like("wide", 10, 0.0))
 }
 
 // Takes each item's deepest tag off it, and then the rest.
