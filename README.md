@@ -1,14 +1,18 @@
 # likeness
-Matches tags that are related even when none are equal, so that an item tagged spaniel answers a
-search for terrier. You supply a hierarchy, in which a category may have several parents, and some
-tagged items. The fewer items there are beneath an ancestor that two tags share, the more alike the
-tags are.
+This package searches tagged items, and finds related ones even when no tags are equal. An item
+tagged spaniel answers a search for terrier, because both are dogs.
 
-## Using it
-Add this folder to your project:
+You supply a hierarchy of categories, in which a category may have several parents, and some items
+that are tagged with those categories. The fewer items there are beneath an ancestor that two tags
+share, the more alike the tags are.
+
+## A first search
+Add this folder to your Stet project:
 
     stet add PATH_TO_THIS_FOLDER local/likeness
 
+Then put this in a file, and run it with `stet run FILE`. It builds a catalog of three items, and
+asks `rank` for the two that best answer the query (terrier).
 ```stet
 import local/likeness { Category, Taxonomy }
 
@@ -42,52 +46,24 @@ Lady scores 1.00
 Moby scores 0.42
   terrier is like whale, by way of mammal
 ```
-demo/main.stet is a longer example, which takes its query from the command line.
+Each item that's returned is a *hit*. It has a *match* for each query tag, which names the item's
+closest tag (the *partner*) and the ancestor that the two share.
 
-| Call | What it does |
-|-|-|
-| `Taxonomy.new(categories)` | Takes the hierarchy, in any order. It may have several roots. |
-| `add(item, tags)` | Adds an item. Later scores take it into account. |
-| `remove_tag(item, tag)` | Takes one tag off an item. Later scores take that into account. |
-| `rank(query, limit)` | Returns the best items, each with its score and a match for each query tag. |
-| `compare(query, tags)` | Returns the same score and matches for any set of tags. |
-| `rank_by_resemblance(query, limit, least)` | Returns the items that most resemble the query, each with its whole resemblance. |
-| `items_like(item, limit, least)` | Does the same with an item's tags as the query, and leaves that item out. |
-| `resemblance(first, second)` | Scores two sets of tags both ways, from 0 to 1, with each side's coverage and matches. |
-| `similarity(a, b)` | Scores two concepts. |
-| `common_ancestor(a, b)` | Names the ancestor behind that score, or returns none. |
-| `count(category)` | Says how many items are at or beneath a category. |
-| `information(category)` | Says what it's worth to share a category. |
-| `item_count()` | Says how many items there are. |
+A match scores what that ancestor is *worth*. Worth is measured in bits, and the fewer items a
+category has beneath it, the more it's worth. Here dog has one of the three items and is worth 1
+bit, while mammal has two and is worth 0.42. A hit's score is the mean of its matches' scores.
 
-Bad input fails with a `Problem` that names the culprit: `:cycle`, `:duplicate_category`,
-`:unknown_parent`, `:duplicate_item`, `:unknown_item`, `:unknown_tag`, `:not_tagged` or
-`:bad_least`. The last is for a `least` that isn't a number from 0 to 1.
+demo/main.stet is a longer example, which takes its query from the command line. To try it, run
+`stet run demo/main.stet -- terrier beach` in this folder.
 
-## Which ranking to use
-- Use `rank` to find items that **have** what you ask for, whatever else they have. An item's other
-  tags cost it nothing, so items with many tags tend to win.
-- Use `rank_by_resemblance` when the query **describes the whole item**, or to get close matches
-  only. An item's other tags count against it, and the score runs from 0 to 1, so `least` can cut
-  off the poor ones. A least of 0 cuts off nothing.
-- Use `items_like` for "more like this one".
+## Searching by resemblance
+`rank` looks one way, from the query to the item. A *resemblance* looks both ways. Each side has a
+*coverage*, which is the share of its own tags' worth that its matches on the other side make up.
+The resemblance is the mean of the two coverages, so it runs from 0 to 1.
 
-**Choose a least again when the catalog changes much.** Resemblances move with the catalog, just as
-scores in bits do, and unrelated items raise them by making a shared ancestor rarer. With ten dogs
-and ten whales beneath animal, dog resembles whale by 0, and a least of 0.8 gives just the dogs. Add
-980 items with no tags, or under another root, and it's 0.8567, so every whale passes too.
-
-**A least of 1 is no test for having the same tags.** A resemblance of 1 means that each side is
-worth something, and that every tag's best match is worth as much as the tag itself.
-- Different tags can reach 1. With only Lady (spaniel) and Moby (whale), Lady resembles (dog) by 1,
-  since every dog is a spaniel.
-- The same tags can miss it. With only Lady and Tramp, both (spaniel), they resemble each other by
-  0, since a tag that every item has is worth nothing.
-
-To find duplicates, use a least of 0 and a limit that leaves nothing out, and keep the hits whose
-two sides have matches for the same tags.
-
-To go on with the first example:
+A ranking by resemblance also takes a *least*, which is the lowest resemblance that a hit may have.
+A least of 0 cuts off nothing. These lines go on from the first example, at the end of its `main`,
+and the search by resemblance has a limit of 10 and a least of 0.5:
 ```stet
   pets.add("Zoo", ["spaniel", "whale", "goldfish"])
 
@@ -110,6 +86,29 @@ Zoo is most like Lady
 ```
 In a hit's `resemblance`, the `first` side is the query and the `second` is the item.
 
+- Use `rank` to find items that **have** what you ask for, whatever else they have. An item's other
+  tags cost it nothing, so items with many tags tend to win.
+- Use `rank_by_resemblance` when the query **describes the whole item**, or to get close matches
+  only. An item's other tags count against it, and a least can cut off the poor ones.
+- Use `items_like` for "more like this one".
+
+### Before you rely on a least
+**Choose a least again when the catalog changes much.** Resemblances move with the catalog, just as
+scores in bits do, and unrelated items raise them by making a shared ancestor rarer. With ten dogs
+and ten whales beneath animal, dog resembles whale by 0, and a least of 0.8 gives just the dogs. Add
+980 items with no tags, or under another root, and it's 0.8567, so every whale passes too.
+
+**A least of 1 is no test for having the same tags.** A resemblance of 1 means that each side is
+worth something, and that every tag's best match is worth as much as the tag itself.
+- Different tags can reach 1. With only Lady (spaniel) and Moby (whale), Lady resembles (dog) by 1,
+  since every dog is a spaniel.
+- The same tags can miss it. With only Lady and Tramp, both (spaniel), they resemble each other by
+  0, since a tag that every item has is worth nothing.
+
+To find duplicates, use a least of 0 and a limit that leaves nothing out, and keep the hits whose
+two sides have matches for the same tags. On a large catalog that takes much more time and memory
+than a small limit does, as "What it costs" shows.
+
 ## Taking a tag off an item
 Say that Zoo has no spaniel after all. Without it spaniels are rarer, so Lady's score rises:
 ```stet
@@ -130,15 +129,38 @@ Moby scores 0.32
 - An unknown tag is refused by `:unknown_tag`. Failing that, an unknown item is refused by
   `:unknown_item`, and then a tag that the item isn't tagged with by `:not_tagged(item, tag)`. A
   call that's refused changes nothing.
-- **An implied tag isn't one of the item's tags, even if you listed it.** An item that was added
-  with (spaniel, dog) is the same as one that was added with (spaniel). Taking dog off it is
-  refused, and taking spaniel off leaves it with no tags, so it's no longer a dog.
+- **An implied tag isn't one of the item's tags, even if you listed it.** A tag is *implied* when
+  the item has another that's beneath it. An item that was added with (spaniel, dog) is the same as
+  one that was added with (spaniel). Taking dog off it is refused, and taking spaniel off leaves it
+  with no tags, so it's no longer a dog.
+
+## The calls
+| Call | What it does |
+|-|-|
+| `Taxonomy.new(categories)` | Takes the hierarchy, in any order. It may have several roots. |
+| `add(item, tags)` | Adds an item. Later scores take it into account. |
+| `remove_tag(item, tag)` | Takes one tag off an item. Later scores take that into account. |
+| `rank(query, limit)` | Returns the best items, each with its score and a match for each query tag. |
+| `compare(query, tags)` | Returns the same score and matches for any set of tags. |
+| `rank_by_resemblance(query, limit, least)` | Returns the items that most resemble the query, each with its whole resemblance. |
+| `items_like(item, limit, least)` | Does the same with an item's tags as the query, and leaves that item out. |
+| `resemblance(first, second)` | Scores two sets of tags both ways, from 0 to 1, with each side's coverage and matches. |
+| `similarity(a, b)` | Scores two categories, in bits. |
+| `common_ancestor(a, b)` | Names the ancestor behind that score, or returns none. |
+| `count(category)` | Says how many items are at or beneath a category. |
+| `information(category)` | Says what a category is worth, in bits. |
+| `item_count()` | Says how many items there are. |
+
+Bad input fails with a `Problem` that names the culprit: `:cycle`, `:duplicate_category`,
+`:unknown_parent`, `:duplicate_item`, `:unknown_item`, `:unknown_tag`, `:not_tagged` or
+`:bad_least`. The last is for a `least` that isn't a number from 0 to 1.
 
 ## How it scores
 - **A category** is worth log2((items + 1) / (items beneath it + 1)) bits. That's 0 if it has every
-  item, and there's no fixed top, so only compare scores from the same catalog.
-- **Two concepts** score what their rarest shared ancestor is worth (Resnik's measure), or 0 if they
-  share none. A concept counts as its own ancestor.
+  item, and the added 1s keep it finite if it has none. There's no fixed top, so only compare scores
+  from the same catalog.
+- **Two categories** score what their rarest shared ancestor is worth (Resnik's measure), or 0 if
+  they share none. A category counts as its own ancestor.
 - **A set of tags** scores the mean of each query tag's best match. Tags that a more specific one
   implies are dropped first, on both sides.
 - **A resemblance** is the mean of the two sides' coverages. A side's coverage is the total of its
@@ -158,25 +180,34 @@ Moby scores 0.32
 ## What it costs
 `add`, `compare` and `resemblance` take time in proportion to their tags and the categories and
 links above them. `rank` passes over the whole hierarchy and every item once for each query tag, so
-a query with many tags is slow. The rankings by resemblance do that too, and take up to two more
-passes over the hierarchy and one over the items, or none at all for an empty query. In
-`items_like`, the query is the item's tags. `remove_tag` costs about what adding that item did,
-however many items there are.
+a query with many tags is slow. The rankings by resemblance do that too, and then take one more pass
+over each, or none at all for an empty query. In `items_like`, the query is the item's tags.
+`remove_tag` costs about what adding that item did, however many items there are.
 
-With 50,000 categories and a million items of five tags, adding an item took about 14 µs, and the
-best ten for five tags took 0.11 s. Each further hit took about 5 µs. By resemblance, the best ten
-took 0.09 s, and each further hit about 10 µs. Taking a tag off each of a thousand items took 11 ms
-in all. The whole run took 330 MB (test/scale.stet).
+A catalog of 50,000 categories and a million items of five tags took about 160 MB. Adding an item
+took about 12 µs, and taking a tag off each of a thousand items took 12 ms in all. A query of five
+tags cost this much:
 
-On those million items, **`items_like` took about 15 ms for each of the item's tags,** and 30 ms
-more for the call. That's 0.1 s for an item with five tags, and 3 s for one with 200.
+| Ranking | The best ten | Each further hit | A limit that leaves nothing out |
+|-|-|-|-|
+| `rank` | 0.09 s | 6 µs and 0.8 KB | 6 s and 0.8 GB |
+| By resemblance | 0.08 s | 10 µs and 1.5 KB | 10 s and 1.5 GB |
 
-With 50,000 categories and 3,000 items of 14 tags, the best ten for one tag took 0.8 ms, or 1.6 ms
-by resemblance. With 350,000 categories they took 7 ms and 10 ms (test/vocabulary.stet).
+That memory is on top of the catalog's. A hit holds its matches, so it grows with the query's tags,
+and by resemblance with the item's too.
+
+On those million items, **`items_like` took about 13 ms for each of the item's tags,** and 10 ms
+more for the call. That's 0.08 s for an item with five tags, and 2.6 s for one with 200.
+
+With 50,000 categories and 3,000 items of 14 tags, the best ten for one tag took 0.5 ms, or 1 ms by
+resemblance. With 350,000 categories they took 4 ms and 7 ms.
+
+test/scale.stet and test/vocabulary.stet print most of these times, once they're built with
+`stet build`. The memory and the table's last column were measured by hand.
 
 ## What's proved
-These hold for every call that doesn't panic, and the last section says when one can. Two things
-apply to them all:
+`stet prove` proves the rules below for every input. They hold for every call that doesn't panic,
+and the last section says when one can. Two things apply to them all:
 - An item's tags, or a query's, are those that are left once the implied ones are dropped.
 - Scores, and so every order and tie, come from a rounded logarithm. That it's close to the true
   one is only tested.
@@ -209,8 +240,8 @@ apply to them all:
 **Scores**
 - `information` returns what a category is worth, which is the same in every other score. A rarer
   category is never worth less, and none is worth less than 0.
-- No concept is more similar to another than to itself, and two concepts score the same either way
-  round. They never score less than 0, and score just 0 if they share no ancestor.
+- No category is more similar to another than to itself, and two categories score the same either
+  way round. They never score less than 0, and score just 0 if they share no ancestor.
 - When `compare` is asked for one tag, anything at or beneath that tag scores its `information`, and
   nothing scores more.
 
@@ -238,6 +269,7 @@ apply to them all:
   hit.
 
 ## What's only tested
+`stet test --scripts` tries these on some inputs, and no proof covers them:
 - That the rounded logarithm matches the formula to eight decimal places, and that of two
   categories, the one with more items is always worth less. Both are tried on every count in a
   catalog of a hundred million items (test/logarithm.stet).
