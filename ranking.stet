@@ -32,9 +32,7 @@ fn Taxonomy.scores_against(self, tag: Concept) -> List<Int> {
   }
 
   // The best is the concept itself or the best of a parent, and parents have higher numbers.
-  spec own = scores
   for concept in reverse 0..@counts.size {
-    invariant every later in 0..concept { scores[later] == own[later] }
     invariant every done in concept..@counts.size {
       scores[done] == @best_among(done, [tag], @counts.size)
     }

@@ -69,7 +69,7 @@ fn Taxonomy.candidates_by_resemblance(self, search: Search) -> Shortlist {
   tables = @tables_for(search.query)
   var shortlist = Shortlist { limit: search.limit }
   for item, total in tables.totals {
-    invariant shortlist.limit == search.limit
+    // The shortlist has been offered just those that qualify, among the items so far.
     invariant @are_candidates_by_resemblance(search, item, shortlist.offered)
 
     if total == unrelated or item == search.skipped { continue }

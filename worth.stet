@@ -17,11 +17,7 @@ fn Taxonomy.total_worth(self, tags: [Concept]) -> Int {
   claim result == @spec_total_worth(tags)
 
   var total = 0
-  for done, tag in tags {
-    invariant total == @spec_total_worth(tags[..done])
-
-    total = plus(total, @worth(tag))
-  }
+  for tag in tags { total = plus(total, @worth(tag)) }
 
   total
 }
